@@ -1,13 +1,20 @@
 // These tests run the real main on a simulated network, disk and clock.
 import tasks
-import server/scenarios { Reply, TestClient, anonymous, as_user, power_loss, start }
+import server/scenarios {
+  Reply, TestClient, anonymous, as_user, move_clock, power_loss, set_disk_fault, start, wait,
+}
 
 with scenarios
 
 const gateway_token = "gateway-token-0123456789"
 
 fn with_worker(scene: fn()) {
-  scenarios.run(main, settings: ["GATEWAY_TOKENS=gateway:{gateway_token}"], scene)
+  scenarios.run(
+    main,
+    settings: ["--config", "config.json", "GATEWAY_TOKENS=gateway:{gateway_token}"],
+    files: [("config.json", `{}`)],
+    scene,
+  )
 }
 
 fn gateway() -> TestClient {
@@ -15,6 +22,16 @@ fn gateway() -> TestClient {
 }
 
 fn join(ticket: Str) -> Reply { gateway().put("/tickets/{ticket}", "") }
+fn check_in(ticket: Str) -> Reply { gateway().post("/tickets/{ticket}/check-in", "") }
+fn leave(ticket: Str) -> Reply { gateway().delete("/tickets/{ticket}") }
+
+// Lets time pass, while these tickets check in every five seconds.
+fn stay(tickets: [Str], seconds: Int) {
+  for _ in 0..seconds by 5 {
+    wait(5s)
+    for ticket in tickets { expect check_in(ticket).status() == 200 }
+  }
+}
 
 test "places are given out in order, and outlast a loss of power" {
   with_worker(() => {
@@ -44,5 +61,56 @@ test "a ticket has at most 256 bytes" {
   with_worker(() => {
     expect join("t".repeat(256)).status() == 200
     expect join("t".repeat(257)).status() == 404
+  })
+}
+
+test "a brief disconnection is forgiven, and a long one isn't" {
+  with_worker(() => {
+    for ticket in ["ann", "bo", "cy"] { _ = join(ticket) }
+    stay(["cy"], 150)
+    expect check_in("cy").int_at("ahead") == 0
+    expect check_in("ann").int_at("number") == 1
+    expect check_in("cy").int_at("ahead") == 1
+
+    stay(["ann", "cy"], 5)
+    expect check_in("bo").status() == 404
+    expect join("bo").int_at("ahead") == 2
+  })
+}
+
+test "leaving gives up the place, and is safe to repeat" {
+  with_worker(() => {
+    for ticket in ["ann", "bo"] { _ = join(ticket) }
+    for _ in 0..2 { expect leave("ann").status() == 204 }
+    expect check_in("ann").status() == 404
+    expect check_in("bo").int_at("ahead") == 0
+  })
+}
+
+test "the worker's downtime and a jump of the clock cost nobody their place" {
+  with_worker(() => {
+    for ticket in ["ann", "bo"] { _ = join(ticket) }
+    power_loss()
+    wait(3h)
+    start([])
+    move_clock(each(24h, -24h))
+    wait(10s)
+    expect check_in("bo").int_at("ahead") == 1
+  })
+}
+
+test "a full disk costs nobody their place" {
+  with_worker(() => {
+    for ticket in ["ann", "bo"] { _ = join(ticket) }
+    wait(2s)
+    set_disk_fault(:full)
+    for _ in 0..20 {
+      wait(15s)
+      for ticket in ["ann", "bo"] { _ = check_in(ticket) }
+    }
+
+    set_disk_fault(:ok)
+    wait(10s)
+    expect check_in("bo").int_at("ahead") == 1
   })
 }

@@ -1,0 +1,25 @@
+// The work that's done once a second.
+import logging
+import tasks
+import server/http
+import server/rules
+import ./room { Timing, database }
+
+// Check-ins wait for each change, so one change edits no more rows than this.
+const batch_size = 2000
+
+pub fn run(timing: Timing) {
+  while tasks.sleep(1s) is :woke and not http.is_stopping() {
+    http.finish_before_shutdown(() => run_round(timing)) catch e {
+      logging.error("a round couldn't be saved", [("problem", "{e}")])
+    }
+  }
+}
+
+fn run_round(timing: Timing) {
+  database.change(rules.no_caller(), (room, _) => room.tick())
+  loop {
+    expired = database.change(rules.no_caller(), (room, _) => room.expire(batch_size, timing))
+    if expired < batch_size { break }
+  }
+}
