@@ -2,11 +2,10 @@
 import json { Json }
 import server/saved_state { Tx }
 import server/store
+import ./units { Seconds }
 
 // The gateway's name for one applicant.
 pub type Ticket = Text where 1 <= it.size <= 256
-
-pub type Seconds = Int where 1 <= it <= 86_400
 
 pub data Timing is Json { check_in_seconds: Seconds = 15, grace_seconds: Seconds = 120 }
 

@@ -1,0 +1,55 @@
+// Predicts the load on each service, and from that how many more applicants the portal can take.
+import ./steps { PerStep }
+import ./units { Headcount, Seconds }
+
+// How many admitted applicants are at each step.
+pub type Load = PerStep<Size>
+
+pub data Pace {
+  limits: PerStep<Headcount>,      // how many applicants each service can bear at once, for now
+  step_seconds: PerStep<Seconds>,  // how long an applicant typically spends on each step
+}
+
+// By Little's law, a step with `count` people passes on `count / from` of them a second, and that
+// flow keeps this many busy at a later step that takes `to` seconds.
+fn wave(count: Size, from: Seconds, to: Seconds) -> Int { (count * to).ceil_div(from) }
+
+// Returns the most applicants that each service should expect at once. That's the largest wave
+// that has reached it or is on its way, though never more people than could still arrive.
+pub fn Pace.forecast(self, load: Load) -> PerStep<Int> {
+  claim result.identity == load.identity
+  claim result.form >= load.form and result.upload >= load.upload
+
+  PerStep { identity, form, upload } = @step_seconds
+  toward_form = wave(load.identity, identity, form)
+  toward_upload = max(wave(load.identity, identity, upload), wave(load.form, form, upload))
+  PerStep {
+    identity: load.identity,
+    form: min(max(load.form, toward_form), load.identity + load.form),
+    upload: min(max(load.upload, toward_upload), load.identity + load.form + load.upload),
+  }
+}
+
+fn Pace.can_bear(self, load: Load, newcomers: Size) -> Bool {
+  peak = @forecast(PerStep { ..load, identity: load.identity + newcomers })
+  peak.identity <= @limits.identity and peak.form <= @limits.form and peak.upload <= @limits.upload
+}
+
+// Returns how many of `wanted` newcomers can be admitted now.
+pub fn Pace.openings(self, load: Load, wanted: Size) -> Size {
+  claim result <= wanted
+  claim result == 0 or @can_bear(load, result)
+  claim result == wanted or not @can_bear(load, result + 1)
+
+  // Whatever the forecast says, nobody is let in toward a service that's already over its limit,
+  // and an empty portal that works is never left idle.
+  claim result == 0 or load.identity + result <= @limits.identity
+  claim if load.form > @limits.form or load.upload > @limits.upload { result == 0 }
+  claim if load.identity + load.form + load.upload == 0 and wanted > 0 {
+    result > 0 or @limits.identity == 0 or @limits.form == 0 or @limits.upload == 0
+  }
+
+  var count: Size = 0
+  while count < wanted and @can_bear(load, count + 1) { count += 1 }
+  count
+}

@@ -1,0 +1,3 @@
+// The ranges of the numbers that an operator can set.
+pub type Seconds = Int where 1 <= it <= 86_400
+pub type Headcount = Int where 0 <= it <= 10_000_000
