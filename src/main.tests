@@ -1,21 +1,46 @@
 // These tests run the real main on a simulated network, disk and clock.
 import tasks
 import server/scenarios {
-  Reply, TestClient, anonymous, as_user, move_clock, power_loss, set_disk_fault, start, wait,
+  Reply, TestClient, anonymous, as_user, move_clock, peer_address, power_loss, set_disk_fault,
+  set_peer, start, wait,
 }
 
 with scenarios
 
 const gateway_token = "gateway-token-0123456789"
+const operator_token = "operator-token-0123456789"
+
+// The upload service is the bottleneck, and bears two applicants.
+const small_portal = `
+  { "services": {
+    "identity": { "capacity": 20, "step_seconds": 60, "target_ms": 500 },
+    "form": { "capacity": 20, "step_seconds": 60, "target_ms": 500 },
+    "upload": { "capacity": 2, "step_seconds": 600, "target_ms": 500 }
+  } }
+  `
 
 fn with_worker(scene: fn()) {
   scenarios.run(
     main,
-    settings: ["--config", "config.json", "GATEWAY_TOKENS=gateway:{gateway_token}"],
-    files: [("config.json", `{}`)],
+    settings: [
+      "--config",
+      "config.json",
+      "GATEWAY_TOKENS=gateway:{gateway_token}",
+      "OPERATOR_TOKENS=olga:{operator_token}",
+      "IDENTITY_URL={peer_address("identity")}",
+      "FORM_URL={peer_address("form")}",
+      "UPLOAD_URL={peer_address("upload")}",
+    ],
+    files: [("config.json", small_portal)],
     scene,
   )
 }
+
+fn olga() -> TestClient {
+  as_user("olga").with_header("authorization", "Bearer {operator_token}")
+}
+
+fn status() -> Reply { olga().get("/status") }
 
 fn gateway() -> TestClient {
   as_user("gateway").with_header("authorization", "Bearer {gateway_token}")
@@ -113,4 +138,35 @@ test "a full disk costs nobody their place" {
     wait(10s)
     expect check_in("bo").int_at("ahead") == 1
   })
+}
+
+test "a service's limit follows its response times" {
+  with_worker(() => {
+    wait(61s)
+    expect status().int_at("services.form.limit") == 20
+
+    set_peer("form", :slow(1s))
+    wait(12s)
+
+    // The simulated network adds a few milliseconds of its own.
+    expect 1000 <= status().int_at("services.form.response_ms") < 1010
+    expect status().int_at("services.form.limit") == 11
+
+    set_peer("form", :ok)
+    wait(50s)
+    expect status().int_at("services.form.limit") == 20
+  })
+}
+
+test "a service that fails bears nobody, and the others are still watched" {
+  with_worker(() => {
+    set_peer("identity", each(:down, :stall, :drop, :status(503)))
+    wait(51s)
+    expect status().int_at("services.identity.limit") == 0
+    expect status().int_at("services.form.limit") == 20
+  })
+}
+
+test "the gateway can't use the operator's routes" {
+  with_worker(() => { expect gateway().get("/status").status() == 403 })
 }

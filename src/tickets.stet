@@ -1,9 +1,9 @@
 // The routes that the portal's gateway calls for each applicant.
 import error
 import json { Json }
-import settings
 import server/http { Request, Response, SignedIn }
 import server/verbs { Verbs }
+import ./policy
 import ./room { Applicant, Room, Ticket, Timing, database }
 
 pub fn add_routes(edit router: http.Router<Text>) {
@@ -22,7 +22,7 @@ fn standing_reply(room: Room, applicant: Applicant, timing: Timing) -> Response 
 }
 
 fn join(caller: SignedIn<Text>, request: Request, ticket: Ticket) -> Response {
-  timing = settings.Given<Timing>.get()
+  timing = policy.current().timing
   database.write(request, caller, (room, _) => {
     applicant = room.join(ticket, timing)
     standing_reply(room, applicant, timing)
@@ -30,7 +30,7 @@ fn join(caller: SignedIn<Text>, request: Request, ticket: Ticket) -> Response {
 }
 
 fn check_in(caller: SignedIn<Text>, request: Request, ticket: Ticket) -> Response {
-  timing = settings.Given<Timing>.get()
+  timing = policy.current().timing
   database.write(request, caller, (room, _) => {
     applicant = error.found(room.check_in(ticket, timing))
     standing_reply(room, applicant, timing)
