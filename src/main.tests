@@ -1,65 +1,16 @@
-// These tests run the real main on a simulated network, disk and clock.
 import tasks
-import server/scenarios {
-  Reply, TestClient, anonymous, as_user, move_clock, peer_address, power_loss, set_disk_fault,
-  set_peer, start, wait,
+import server/scenarios { anonymous, move_clock, power_loss, set_disk_fault, set_peer, start, wait }
+import ./scenes {
+  admitted_among, check_in, gateway, join, leave, open_portal, reach, status, stay,
+  with_portal_down, with_worker,
 }
 
 with scenarios
 
-const gateway_token = "gateway-token-0123456789"
-const operator_token = "operator-token-0123456789"
-
-// The upload service is the bottleneck, and bears two applicants.
-const small_portal = `
-  { "services": {
-    "identity": { "capacity": 20, "step_seconds": 60, "target_ms": 500 },
-    "form": { "capacity": 20, "step_seconds": 60, "target_ms": 500 },
-    "upload": { "capacity": 2, "step_seconds": 600, "target_ms": 500 }
-  } }
-  `
-
-fn with_worker(scene: fn()) {
-  scenarios.run(
-    main,
-    settings: [
-      "--config",
-      "config.json",
-      "GATEWAY_TOKENS=gateway:{gateway_token}",
-      "OPERATOR_TOKENS=olga:{operator_token}",
-      "IDENTITY_URL={peer_address("identity")}",
-      "FORM_URL={peer_address("form")}",
-      "UPLOAD_URL={peer_address("upload")}",
-    ],
-    files: [("config.json", small_portal)],
-    scene,
-  )
-}
-
-fn olga() -> TestClient {
-  as_user("olga").with_header("authorization", "Bearer {operator_token}")
-}
-
-fn status() -> Reply { olga().get("/status") }
-
-fn gateway() -> TestClient {
-  as_user("gateway").with_header("authorization", "Bearer {gateway_token}")
-}
-
-fn join(ticket: Str) -> Reply { gateway().put("/tickets/{ticket}", "") }
-fn check_in(ticket: Str) -> Reply { gateway().post("/tickets/{ticket}/check-in", "") }
-fn leave(ticket: Str) -> Reply { gateway().delete("/tickets/{ticket}") }
-
-// Lets time pass, while these tickets check in every five seconds.
-fn stay(tickets: [Str], seconds: Int) {
-  for _ in 0..seconds by 5 {
-    wait(5s)
-    for ticket in tickets { expect check_in(ticket).status() == 200 }
-  }
-}
+const everyone: [Str] = ["ann", "bo", "cy", "di"]
 
 test "places are given out in order, and outlast a loss of power" {
-  with_worker(() => {
+  with_portal_down(() => {
     expect join("ann").int_at("number") == 1
     expect join("bo").int_at("number") == 2
 
@@ -71,7 +22,7 @@ test "places are given out in order, and outlast a loss of power" {
 }
 
 test "a ticket that joins from several tabs at once gets one place, whatever fails" {
-  with_worker(() => {
+  with_portal_down(() => {
     _ = simulate(() => tasks.map_index(3, _ => join("ann")))
     expect join("ann").int_at("number") == 1
     expect join("bo").int_at("number") == 2
@@ -79,18 +30,18 @@ test "a ticket that joins from several tabs at once gets one place, whatever fai
 }
 
 test "a stranger can't join" {
-  with_worker(() => { expect anonymous().put("/tickets/ann", "").status() == 401 })
+  with_portal_down(() => { expect anonymous().put("/tickets/ann", "").status() == 401 })
 }
 
 test "a ticket has at most 256 bytes" {
-  with_worker(() => {
+  with_portal_down(() => {
     expect join("t".repeat(256)).status() == 200
     expect join("t".repeat(257)).status() == 404
   })
 }
 
 test "a brief disconnection is forgiven, and a long one isn't" {
-  with_worker(() => {
+  with_portal_down(() => {
     for ticket in ["ann", "bo", "cy"] { _ = join(ticket) }
     stay(["cy"], 150)
     expect check_in("cy").int_at("ahead") == 0
@@ -104,7 +55,7 @@ test "a brief disconnection is forgiven, and a long one isn't" {
 }
 
 test "leaving gives up the place, and is safe to repeat" {
-  with_worker(() => {
+  with_portal_down(() => {
     for ticket in ["ann", "bo"] { _ = join(ticket) }
     for _ in 0..2 { expect leave("ann").status() == 204 }
     expect check_in("ann").status() == 404
@@ -113,7 +64,7 @@ test "leaving gives up the place, and is safe to repeat" {
 }
 
 test "the worker's downtime and a jump of the clock cost nobody their place" {
-  with_worker(() => {
+  with_portal_down(() => {
     for ticket in ["ann", "bo"] { _ = join(ticket) }
     power_loss()
     wait(3h)
@@ -125,7 +76,7 @@ test "the worker's downtime and a jump of the clock cost nobody their place" {
 }
 
 test "a full disk costs nobody their place" {
-  with_worker(() => {
+  with_portal_down(() => {
     for ticket in ["ann", "bo"] { _ = join(ticket) }
     wait(2s)
     set_disk_fault(:full)
@@ -169,4 +120,85 @@ test "a service that fails bears nobody, and the others are still watched" {
 
 test "the gateway can't use the operator's routes" {
   with_worker(() => { expect gateway().get("/status").status() == 403 })
+}
+
+test "the first to arrive are admitted, and the next when one of them finishes" {
+  with_worker(() => {
+    for ticket in everyone { _ = join(ticket) }
+    wait(5s)
+    expect admitted_among(everyone) == "ann bo"
+    expect reach("cy", "identity") == 409 and reach("nobody", "upload") == 409
+    expect reach("ann", "payment") == 404
+
+    // The upload service is idle at first, but it's reserved for Ann and Bo.
+    for step in ["identity", "form", "upload"] {
+      expect reach("ann", step) == 204
+      wait(5s)
+      expect admitted_among(everyone) == "ann bo"
+    }
+
+    _ = leave("ann")
+    wait(2s)
+    expect admitted_among(everyone[1..]) == "bo cy"
+  })
+}
+
+test "someone who is away is passed, and is first in line on their return" {
+  with_portal_down(() => {
+    for ticket in everyone { _ = join(ticket) }
+    stay(everyone[1..], 35)
+    open_portal()
+    stay(everyone[1..], 15)
+    expect admitted_among(everyone) == "bo cy"
+
+    _ = leave("bo")
+    wait(2s)
+    expect admitted_among(["ann", "di"]) == "ann"
+  })
+}
+
+test "a session that's never used goes to the next in line, even if its tab checks in" {
+  with_worker(() => {
+    for ticket in everyone { _ = join(ticket) }
+    stay(everyone, 200)
+    expect reach("bo", "identity") == 204
+    wait(15s)
+    expect check_in("ann").status() == 404
+    expect admitted_among(everyone[1..]) == "bo cy"
+  })
+}
+
+test "a failing portal stops admissions, and throws nobody out" {
+  with_worker(() => {
+    _ = join("ann")
+    wait(2s)
+    expect reach("ann", "form") == 204
+    set_peer("upload", :stall)
+    wait(10s)
+    _ = join("bo")
+    stay(["bo"], 60)
+    expect admitted_among(["ann", "bo"]) == "ann"
+  })
+}
+
+test "whatever fails as a crowd joins, sessions go to the earliest numbers and are kept" {
+  with_worker(() => {
+    told = simulate(() => tasks.map(everyone, ticket => {
+      _ = join(ticket)
+      wait(2s)
+      check_in(ticket)
+    }))
+
+    numbers = everyone.map(ticket => join(ticket).int_at("number"))
+    expect numbers.sorted() == [1, 2, 3, 4]
+
+    wait(15s)
+    for at, ticket in everyone {
+      expect (check_in(ticket).text_at("state") == "admitted") == (numbers[at] <= 2)
+      if told[at].end is :status(200) {
+        expect told[at].int_at("number") == numbers[at]
+        expect told[at].text_at("state") == "waiting" or numbers[at] <= 2
+      }
+    }
+  })
 }

@@ -2,19 +2,41 @@
 import json { Json }
 import server/saved_state { Tx }
 import server/store
+import ./pace { Load, Pace }
+import ./steps { PerStep, Step }
 import ./units { Seconds }
 
 // The gateway's name for one applicant.
 pub type Ticket = Text where 1 <= it.size <= 256
 
-pub data Timing is Json { check_in_seconds: Seconds = 15, grace_seconds: Seconds = 120 }
+pub data Timing is Json {
+  check_in_seconds: Seconds = 15,
+  grace_seconds: Seconds = 120,
+  start_seconds: Seconds = 60,  // how long it may take to act on being admitted
+  idle_seconds: Seconds = 900,  // how long a session lasts with no sign of life
+}
+  where idle_seconds >= 2 * check_in_seconds + grace_seconds,
+    "idle_seconds must cover two check-ins and the grace period"
 
 // One late check-in doesn't make anyone absent.
 fn Timing.presence_seconds(self) -> Int { 2 * @check_in_seconds }
 
 pub type Stage =
-  | waiting  // in line, and checking in
-  | away     // in line, but silent, so others may pass
+  | waiting   // in line, and checking in
+  | away      // in line, but silent, so others may pass
+  | admitted  // has a session, but hasn't begun
+  | applying(Step)
+
+table stage_key(stage: Stage) -> Text {
+  :waiting             => "waiting"
+  :away                => "away"
+  :admitted            => "admitted"
+  :applying(:identity) => "identity"
+  :applying(:form)     => "form"
+  :applying(:upload)   => "upload"
+}
+
+pub fn Stage.has_session(self) -> Bool { self is :admitted | :applying(_) }
 
 pub data Applicant {
   number: Int,  // Numbers are given out in order of arrival.
@@ -25,12 +47,14 @@ pub data Applicant {
 data ApplicantIndexes {
   line: store.Index<Int>,  // the numbers of those who are waiting and present
   deadline: store.Index<Int>,
+  stage: store.Index<Text>,
 }
 
 ApplicantIndexes is store.Indexes<Text, Applicant> {
   fn add_keys(edit self, _ticket: Text, applicant: Applicant) {
     if applicant.stage is :waiting { @line.add(applicant.number) }
     @deadline.add(applicant.deadline)
+    @stage.add(stage_key(applicant.stage))
   }
 }
 
@@ -47,6 +71,19 @@ pub type Room {
 pub Room is store.Tables
 
 pub const database = saved_state.Database<Room>.new()
+
+pub fn Room.count(self, stage: Stage) -> Size {
+  @applicants.count_by(it => it.stage, stage_key(stage))
+}
+
+// Those who haven't begun may reach the identity service at any moment.
+pub fn Room.load(self) -> Load {
+  PerStep {
+    identity: @count(:admitted) + @count(:applying(:identity)),
+    form: @count(:applying(:form)),
+    upload: @count(:applying(:upload)),
+  }
+}
 
 // Counts those who are present and will be admitted first.
 pub fn Room.count_ahead(self, applicant: Applicant) -> Size {
@@ -67,10 +104,29 @@ pub fn Room.join(edit self, ticket: Str, timing: Timing) -> Applicant {
 // Returns none if the ticket holds nothing.
 pub fn Room.check_in(edit self, ticket: Str, timing: Timing) -> Applicant? {
   var applicant = try @applicants.get(ticket)
-  applicant.stage = :waiting
-  applicant.deadline = @clock + timing.presence_seconds()
+  match applicant.stage {
+    :waiting | :away => {
+      applicant.stage = :waiting
+      applicant.deadline = @clock + timing.presence_seconds()
+    }
+    :admitted => {}  // Otherwise a forgotten tab could hold a session forever without using it.
+    :applying(_) => applicant.deadline = @clock + timing.idle_seconds
+  }
+
   @applicants.put(ticket, applicant)
   applicant
+}
+
+// Records the step that an applicant is on, and returns false if the ticket has no session. Steps
+// may come in any order, since people go back to correct things.
+pub fn Room.reach_step(edit self, ticket: Str, step: Step, timing: Timing) -> Bool {
+  var applicant = @applicants.get(ticket) else return false
+  if not applicant.stage.has_session() { return false }
+
+  applicant.stage = :applying(step)
+  applicant.deadline = @clock + timing.idle_seconds
+  @applicants.put(ticket, applicant)
+  true
 }
 
 pub fn Room.leave(edit self, ticket: Str) { @applicants.remove(ticket) }
@@ -94,6 +150,17 @@ pub fn Room.expire(edit self, batch: Size, timing: Timing) -> Size {
   }
 
   overdue.size
+}
+
+// Gives sessions to as many from the front of the line as the portal can bear, up to `batch`.
+pub fn Room.admit(edit self, batch: Size, pace: Pace, timing: Timing) {
+  openings = pace.openings(@load(), batch)
+
+  // Someone may be admitted just after losing their connection, so this covers the grace period.
+  deadline = @clock + timing.presence_seconds() + timing.grace_seconds + timing.start_seconds
+  for (ticket, applicant) in @applicants.all_by(it => it.line).limit(openings).to_list() {
+    @applicants.put(ticket, Applicant { ..applicant, stage: :admitted, deadline })
+  }
 }
 
 pub Room is saved_state.Stored {

@@ -3,6 +3,7 @@ import logging
 import tasks
 import server/http
 import server/rules
+import ./portal
 import ./room { Timing, database }
 
 // Check-ins wait for each change, so one change edits no more rows than this.
@@ -22,4 +23,8 @@ fn run_round(timing: Timing) {
     expired = database.change(rules.no_caller(), (room, _) => room.expire(batch_size, timing))
     if expired < batch_size { break }
   }
+
+  // This comes last, so that nobody who has fallen silent is still counted as present.
+  pace = portal.current_pace()
+  database.change(rules.no_caller(), (room, _) => room.admit(batch_size, pace, timing))
 }

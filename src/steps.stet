@@ -2,6 +2,7 @@
 import json { Json }
 
 pub type Step = identity | form | upload
+pub Step is Json
 
 pub data PerStep<T> { identity: T, form: T, upload: T }
 pub PerStep<T: Json> is Json

@@ -5,27 +5,35 @@ import server/http { Request, Response, SignedIn }
 import server/verbs { Verbs }
 import ./policy
 import ./room { Applicant, Room, Ticket, Timing, database }
+import ./steps { Step }
 
 pub fn add_routes(edit router: http.Router<Text>) {
   router.write("PUT /tickets/:ticket", join)
   router.write("POST /tickets/:ticket/check-in", check_in)
+  router.write("POST /tickets/:ticket/steps/:step", reach_step)
   router.write("DELETE /tickets/:ticket", leave)
 }
 
 // What an applicant is told.
-data Standing is Json { number: Int, ahead: Int, check_in_seconds: Int }
+type Standing = waiting(Place) | admitted(Session)
+Standing is Json { tag = :member("state") }
 
-fn standing_reply(room: Room, applicant: Applicant, timing: Timing) -> Response {
-  ahead = room.count_ahead(applicant)
+data Place { number: Int, ahead: Int, check_in_seconds: Int }
+data Session { number: Int, check_in_seconds: Int }
+
+fn standing(room: Room, applicant: Applicant, timing: Timing) -> Standing {
+  number = applicant.number
   check_in_seconds = timing.check_in_seconds
-  http.json_of(200, Standing { number: applicant.number, ahead, check_in_seconds })
+  if applicant.stage.has_session() { return :admitted(Session { number, check_in_seconds }) }
+
+  :waiting(Place { number, ahead: room.count_ahead(applicant), check_in_seconds })
 }
 
 fn join(caller: SignedIn<Text>, request: Request, ticket: Ticket) -> Response {
   timing = policy.current().timing
   database.write(request, caller, (room, _) => {
     applicant = room.join(ticket, timing)
-    standing_reply(room, applicant, timing)
+    http.json_of(200, standing(room, applicant, timing))
   })
 }
 
@@ -33,7 +41,16 @@ fn check_in(caller: SignedIn<Text>, request: Request, ticket: Ticket) -> Respons
   timing = policy.current().timing
   database.write(request, caller, (room, _) => {
     applicant = error.found(room.check_in(ticket, timing))
-    standing_reply(room, applicant, timing)
+    http.json_of(200, standing(room, applicant, timing))
+  })
+}
+
+// The gateway asks this before it passes a request on to the step's service.
+fn reach_step(caller: SignedIn<Text>, request: Request, ticket: Ticket, step: Step) -> Response {
+  timing = policy.current().timing
+  database.write(request, caller, (room, _) => {
+    if not room.reach_step(ticket, step, timing) { fail error.conflict(code: "not_admitted") }
+    http.empty(204)
   })
 }
 

@@ -1,0 +1,74 @@
+// Helpers that run the real main on a simulated network, disk and clock.
+import server/scenarios { Reply, TestClient, as_user, peer_address, set_peer, wait }
+import ./main
+
+const gateway_token = "gateway-token-0123456789"
+const operator_token = "operator-token-0123456789"
+
+// The upload service is the bottleneck, and bears two applicants.
+const small_portal = `
+  { "services": {
+    "identity": { "capacity": 20, "step_seconds": 60, "target_ms": 500 },
+    "form": { "capacity": 20, "step_seconds": 60, "target_ms": 500 },
+    "upload": { "capacity": 2, "step_seconds": 600, "target_ms": 500 }
+  } }
+  `
+
+pub fn with_worker(scene: fn()) {
+  scenarios.run(
+    main.main,
+    settings: [
+      "--config",
+      "config.json",
+      "GATEWAY_TOKENS=gateway:{gateway_token}",
+      "OPERATOR_TOKENS=olga:{operator_token}",
+      "IDENTITY_URL={peer_address("identity")}",
+      "FORM_URL={peer_address("form")}",
+      "UPLOAD_URL={peer_address("upload")}",
+    ],
+    files: [("config.json", small_portal)],
+    scene,
+  )
+}
+
+pub fn olga() -> TestClient {
+  as_user("olga").with_header("authorization", "Bearer {operator_token}")
+}
+
+pub fn status() -> Reply { olga().get("/status") }
+
+pub fn gateway() -> TestClient {
+  as_user("gateway").with_header("authorization", "Bearer {gateway_token}")
+}
+
+pub fn join(ticket: Str) -> Reply { gateway().put("/tickets/{ticket}", "") }
+pub fn check_in(ticket: Str) -> Reply { gateway().post("/tickets/{ticket}/check-in", "") }
+pub fn leave(ticket: Str) -> Reply { gateway().delete("/tickets/{ticket}") }
+
+// Lets time pass, while these tickets check in every five seconds.
+pub fn stay(tickets: [Str], seconds: Int) {
+  for _ in 0..seconds by 5 {
+    wait(5s)
+    for ticket in tickets { expect check_in(ticket).status() == 200 }
+  }
+}
+
+// Nobody is admitted until the scene calls `open_portal`.
+pub fn with_portal_down(scene: fn()) {
+  with_worker(() => {
+    set_peer("upload", :status(503))
+    wait(6s)
+    scene()
+  })
+}
+
+pub fn open_portal() { set_peer("upload", :ok) }
+
+pub fn reach(ticket: Str, step: Str) -> Int {
+  gateway().post("/tickets/{ticket}/steps/{step}", "").status()
+}
+
+// Checks these tickets in, and returns the ones that have sessions, as in "ann bo".
+pub fn admitted_among(tickets: [Str]) -> Text {
+  tickets.filter(ticket => check_in(ticket).text_at("state") == "admitted").join(" ")
+}
