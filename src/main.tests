@@ -1,7 +1,7 @@
 import tasks
 import server/scenarios { anonymous, move_clock, power_loss, set_disk_fault, set_peer, start, wait }
 import ./scenes {
-  admitted_among, check_in, gateway, join, leave, open_portal, reach, status, stay,
+  admitted_among, check_in, gateway, join, leave, olga, open_portal, reach, status, stay,
   with_portal_down, with_worker,
 }
 
@@ -119,7 +119,12 @@ test "a service that fails bears nobody, and the others are still watched" {
 }
 
 test "the gateway can't use the operator's routes" {
-  with_worker(() => { expect gateway().get("/status").status() == 403 })
+  with_worker(() => {
+    expect gateway().get("/status").status() == 403
+    for path in ["/limit", "/drain"] {
+      expect gateway().put(path, "").status() == 403 and gateway().delete(path).status() == 403
+    }
+  })
 }
 
 test "the first to arrive are admitted, and the next when one of them finishes" {
@@ -200,5 +205,65 @@ test "whatever fails as a crowd joins, sessions go to the earliest numbers and a
         expect told[at].text_at("state") == "waiting" or numbers[at] <= 2
       }
     }
+  })
+}
+
+test "lowering the limit throws nobody out, and holds back the line until it's lifted" {
+  with_worker(() => {
+    for ticket in everyone { _ = join(ticket) }
+    wait(2s)
+    for ticket in ["ann", "bo"] { expect reach(ticket, "form") == 204 }
+
+    expect olga().put("/limit", `{"max_sessions":-1}`).status() == 400
+    expect olga().put("/limit", each(`{"max_sessions":0}`, `{"max_sessions":1}`)).status() == 204
+    wait(5s)
+    expect admitted_among(everyone) == "ann bo"
+
+    _ = leave("ann")
+    wait(5s)
+    expect admitted_among(everyone[1..]) == "bo"
+
+    expect olga().delete("/limit").status() == 204
+    wait(2s)
+    expect admitted_among(everyone[1..]) == "bo cy"
+  })
+}
+
+test "a drain closes the line, outlasts a restart, and lets current applicants finish" {
+  with_worker(() => {
+    for ticket in ["ann", "bo", "cy"] { _ = join(ticket) }
+    wait(2s)
+    expect olga().put("/drain", "").status() == 204
+    start([])
+    expect join("di").text_at("error") == "line_closed"
+    expect join("cy").int_at("number") == 3
+
+    for ticket in ["ann", "bo"] {
+      expect status().text_at("line") == "draining"
+      for step in ["identity", "form", "upload"] { expect reach(ticket, step) == 204 }
+      _ = leave(ticket)
+      wait(5s)
+    }
+
+    expect status().text_at("line") == "drained"
+    expect olga().delete("/drain").status() == 204
+    expect join("di").status() == 200
+    wait(2s)
+    expect admitted_among(["cy", "di"]) == "cy di"
+  })
+}
+
+test "the status shows the line, and each service's load and forecast" {
+  with_worker(() => {
+    for ticket in everyone { _ = join(ticket) }
+    stay(["cy"], 35)
+    _ = reach("ann", "form")
+
+    seen = status()
+    expect seen.text_at("line") == "open"
+    expect ["waiting", "away", "sessions"].map(name => seen.int_at(name)) == [1, 1, 2]
+    services = ["identity", "form", "upload"]
+    expect services.map(name => seen.int_at("services.{name}.load")) == [1, 1, 0]
+    expect services.map(name => seen.int_at("services.{name}.forecast")) == [1, 1, 2]
   })
 }

@@ -1,24 +1,88 @@
 // The routes for whoever runs the waiting room.
 import json { Json }
-import server/http { Staff }
+import server/http { Request, Response, Staff }
 import server/verbs { Verbs }
+import ./pace { session_count }
 import ./portal { Gauges }
+import ./room { database }
 import ./steps { PerStep, per_step }
+import ./units { Headcount }
 
-pub fn add_routes(edit router: http.Router<Text>) { router.read("GET /status", show_status) }
+pub fn add_routes(edit router: http.Router<Text>) {
+  router.read("GET /status", show_status)
+  router.write("PUT /limit", (caller: Staff<Text>, request: Request, limit: Limit) => {
+    set_limit(caller, request, limit.max_sessions)
+  })
 
-data Status is Json { services: PerStep<ServiceStatus> }
+  router.write("DELETE /limit", (caller: Staff<Text>, request: Request) => {
+    set_limit(caller, request, none)
+  })
 
-data ServiceStatus { response_ms: Int?, limit: Int }
+  router.write("PUT /drain", (caller: Staff<Text>, request: Request) => {
+    set_draining(caller, request, true)
+  })
+
+  router.write("DELETE /drain", (caller: Staff<Text>, request: Request) => {
+    set_draining(caller, request, false)
+  })
+}
+
+data Limit is Json { max_sessions: Headcount }
+
+fn set_limit(caller: Staff<Text>, request: Request, max_sessions: Headcount?) -> Response {
+  database.write(request, caller, (room, tx) => {
+    room.max_sessions = max_sessions
+    match max_sessions {
+      some(limit) => tx.log_after_commit("{tx.caller_id} limited sessions to {limit}")
+      none => tx.log_after_commit("{tx.caller_id} lifted the limit on sessions")
+    }
+
+    http.empty(204)
+  })
+}
+
+fn set_draining(caller: Staff<Text>, request: Request, is_draining: Bool) -> Response {
+  database.write(request, caller, (room, tx) => {
+    room.is_draining = is_draining
+    tx.log_after_commit("{tx.caller_id} set draining to {is_draining}")
+    http.empty(204)
+  })
+}
+
+type Line = open | draining | drained
+
+data Status {
+  line: Line,
+  waiting: Int,
+  away: Int,
+  sessions: Int,
+  max_sessions: Headcount?,
+  services: PerStep<ServiceStatus>,
+}
+
+data ServiceStatus { response_ms: Int?, limit: Int, load: Int, forecast: Int }
+
+Status is Json { writes_null = true }
 ServiceStatus is Json { writes_null = true }
 
 fn show_status(_: Staff<Text>) -> Status {
+  room = database.state()
   gauges = Gauges.all()
-  pace = portal.current_pace()
+  current = portal.current_pace()
+  load = room.load()
+  forecast = current.forecast(load)
+  sessions = session_count(load)
   Status {
+    line: if not room.is_draining { :open } else if sessions > 0 { :draining } else { :drained },
+    waiting: room.count(:waiting),
+    away: room.count(:away),
+    sessions,
+    max_sessions: room.max_sessions,
     services: per_step(step => ServiceStatus {
       response_ms: gauges.at(step).response_ms,
-      limit: pace.limits.at(step),
+      limit: current.limits.at(step),
+      load: load.at(step),
+      forecast: forecast.at(step),
     }),
   }
 }

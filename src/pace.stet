@@ -5,6 +5,8 @@ import ./units { Headcount, Seconds }
 // How many admitted applicants are at each step.
 pub type Load = PerStep<Size>
 
+pub fn session_count(load: Load) -> Int { load.identity + load.form + load.upload }
+
 pub data Pace {
   limits: PerStep<Headcount>,      // how many applicants each service can bear at once, for now
   step_seconds: PerStep<Seconds>,  // how long an applicant typically spends on each step
@@ -26,7 +28,7 @@ pub fn Pace.forecast(self, load: Load) -> PerStep<Int> {
   PerStep {
     identity: load.identity,
     form: min(max(load.form, toward_form), load.identity + load.form),
-    upload: min(max(load.upload, toward_upload), load.identity + load.form + load.upload),
+    upload: min(max(load.upload, toward_upload), session_count(load)),
   }
 }
 

@@ -2,9 +2,9 @@
 import json { Json }
 import server/saved_state { Tx }
 import server/store
-import ./pace { Load, Pace }
+import ./pace { Load, Pace, session_count }
 import ./steps { PerStep, Step }
-import ./units { Seconds }
+import ./units { Headcount, Seconds }
 
 // The gateway's name for one applicant.
 pub type Ticket = Text where 1 <= it.size <= 256
@@ -66,9 +66,15 @@ pub type Room {
   // The seconds for which the room has been working. Unlike the machine's clock, it stands still
   // while the worker is down, when nobody can check in.
   clock: Int = 0,
+
+  // The operator's controls. They only affect who gets in, and never who stays.
+  pub max_sessions: Headcount? = none,
+  pub is_draining: Bool = false,
 }
 
 pub Room is store.Tables
+
+pub data LineClosed {}
 
 pub const database = saved_state.Database<Room>.new()
 
@@ -93,6 +99,7 @@ pub fn Room.count_ahead(self, applicant: Applicant) -> Size {
 // Puts a new ticket at the back of the line. For one that's already here, it's just a check-in.
 pub fn Room.join(edit self, ticket: Str, timing: Timing) -> Applicant {
   if @check_in(ticket, timing) is some(known) { return known }
+  if @is_draining { fail LineClosed {} }
 
   @last_number += 1
   deadline = @clock + timing.presence_seconds()
@@ -152,9 +159,16 @@ pub fn Room.expire(edit self, batch: Size, timing: Timing) -> Size {
   overdue.size
 }
 
+// Returns how many of `wanted` newcomers the operator's controls let in.
+fn Room.allowance(self, wanted: Size) -> Size {
+  if @is_draining { return 0 }
+  limit = @max_sessions else return wanted
+  (limit - session_count(@load())).clamp(0, wanted)
+}
+
 // Gives sessions to as many from the front of the line as the portal can bear, up to `batch`.
 pub fn Room.admit(edit self, batch: Size, pace: Pace, timing: Timing) {
-  openings = pace.openings(@load(), batch)
+  openings = pace.openings(@load(), @allowance(batch))
 
   // Someone may be admitted just after losing their connection, so this covers the grace period.
   deadline = @clock + timing.presence_seconds() + timing.grace_seconds + timing.start_seconds

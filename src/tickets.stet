@@ -4,7 +4,7 @@ import json { Json }
 import server/http { Request, Response, SignedIn }
 import server/verbs { Verbs }
 import ./policy
-import ./room { Applicant, Room, Ticket, Timing, database }
+import ./room { Applicant, LineClosed, Room, Ticket, Timing, database }
 import ./steps { Step }
 
 pub fn add_routes(edit router: http.Router<Text>) {
@@ -32,7 +32,10 @@ fn standing(room: Room, applicant: Applicant, timing: Timing) -> Standing {
 fn join(caller: SignedIn<Text>, request: Request, ticket: Ticket) -> Response {
   timing = policy.current().timing
   database.write(request, caller, (room, _) => {
-    applicant = room.join(ticket, timing)
+    applicant = room.join(ticket, timing) catch LineClosed(_) {
+      fail error.conflict(code: "line_closed")
+    }
+
     http.json_of(200, standing(room, applicant, timing))
   })
 }
