@@ -267,3 +267,22 @@ test "the status shows the line, and each service's load and forecast" {
     expect services.map(name => seen.int_at("services.{name}.forecast")) == [1, 1, 2]
   })
 }
+
+test "those waiting get estimates, unless nobody is being admitted" {
+  with_worker(() => {
+    wait(1s)
+    expect join("ann").int_at("check_in_seconds") == 1
+    expect join("bo").int_at("estimate_seconds") == 1
+    for ticket in ["cy", "di"] { _ = join(ticket) }
+    wait(2s)
+    expect check_in("cy").int_at("estimate_seconds") == 300
+    expect check_in("di").int_at("estimate_seconds") == 600
+    expect check_in("di").int_at("check_in_seconds") == 15
+
+    is_drained = each(false, true)
+    if is_drained { _ = olga().put("/drain", "") } else { set_peer("form", :down) }
+    wait(6s)
+    expect check_in("di").json_at("estimate_seconds") == "null"
+    expect check_in("di").json_at("is_draining") == "{is_drained}"
+  })
+}

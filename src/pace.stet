@@ -1,5 +1,5 @@
 // Predicts the load on each service, and from that how many more applicants the portal can take.
-import ./steps { PerStep }
+import ./steps { PerStep, Step }
 import ./units { Headcount, Seconds }
 
 // How many admitted applicants are at each step.
@@ -32,7 +32,7 @@ pub fn Pace.forecast(self, load: Load) -> PerStep<Int> {
   }
 }
 
-fn Pace.can_bear(self, load: Load, newcomers: Size) -> Bool {
+pub fn Pace.can_bear(self, load: Load, newcomers: Size) -> Bool {
   peak = @forecast(PerStep { ..load, identity: load.identity + newcomers })
   peak.identity <= @limits.identity and peak.form <= @limits.form and peak.upload <= @limits.upload
 }
@@ -54,4 +54,21 @@ pub fn Pace.openings(self, load: Load, wanted: Size) -> Size {
   var count: Size = 0
   while count < wanted and @can_bear(load, count + 1) { count += 1 }
   count
+}
+
+// Returns how long it takes a full portal to admit this many people, at the rate of its tightest
+// limit. It's none if some limit lets nobody in.
+pub fn Pace.seconds_to_admit(self, people: Size, max_sessions: Headcount?) -> Int? {
+  var slowest = 0, session_seconds = 0
+  for step in Step.all {
+    slowest = max(slowest, try turnover_seconds(people, @limits.at(step), @step_seconds.at(step)))
+    session_seconds += @step_seconds.at(step)
+  }
+
+  limit = max_sessions else return slowest
+  max(slowest, try turnover_seconds(people, limit, session_seconds))
+}
+
+fn turnover_seconds(people: Size, seats: Headcount, seconds_each: Int) -> Int? {
+  if seats == 0 { none } else { (people * seconds_each).ceil_div(seats) }
 }

@@ -34,3 +34,10 @@ test "a service that can bear nobody stops admissions" {
   pace.limits.at(each(steps.Step.all)) = 0
   expect pace.openings(load(0, 0, 0), 1000) == 0
 }
+
+test "a wait is estimated from the tightest limit" {
+  expect usual.seconds_to_admit(100, none) == 200
+  expect usual.seconds_to_admit(100, 5000) == 200
+  expect usual.seconds_to_admit(100, 78) == 1000
+  expect usual.seconds_to_admit(100, 0) is none
+}

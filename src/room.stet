@@ -166,6 +166,15 @@ fn Room.allowance(self, wanted: Size) -> Size {
   (limit - session_count(@load())).clamp(0, wanted)
 }
 
+// Estimates the wait of someone who has `ahead` people before them, or returns none while nobody
+// is being admitted.
+pub fn Room.estimate_seconds(self, ahead: Size, pace: Pace) -> Int? {
+  if @is_draining { return none }
+  people = ahead + 1
+  if @allowance(people) == people and pace.can_bear(@load(), people) { return 1 }
+  pace.seconds_to_admit(people, @max_sessions)
+}
+
 // Gives sessions to as many from the front of the line as the portal can bear, up to `batch`.
 pub fn Room.admit(edit self, batch: Size, pace: Pace, timing: Timing) {
   openings = pace.openings(@load(), @allowance(batch))

@@ -3,7 +3,9 @@ import error
 import json { Json }
 import server/http { Request, Response, SignedIn }
 import server/verbs { Verbs }
+import ./pace { Pace }
 import ./policy
+import ./portal
 import ./room { Applicant, LineClosed, Room, Ticket, Timing, database }
 import ./steps { Step }
 
@@ -18,33 +20,53 @@ pub fn add_routes(edit router: http.Router<Text>) {
 type Standing = waiting(Place) | admitted(Session)
 Standing is Json { tag = :member("state") }
 
-data Place { number: Int, ahead: Int, check_in_seconds: Int }
+data Place {
+  number: Int,
+  ahead: Int,
+  estimate_seconds: Int?,
+  is_draining: Bool,
+  check_in_seconds: Int,
+}
+
+Place is Json { writes_null = true }
+
 data Session { number: Int, check_in_seconds: Int }
 
-fn standing(room: Room, applicant: Applicant, timing: Timing) -> Standing {
+fn standing(room: Room, applicant: Applicant, pace: Pace, timing: Timing) -> Standing {
   number = applicant.number
   check_in_seconds = timing.check_in_seconds
   if applicant.stage.has_session() { return :admitted(Session { number, check_in_seconds }) }
 
-  :waiting(Place { number, ahead: room.count_ahead(applicant), check_in_seconds })
+  ahead = room.count_ahead(applicant)
+  estimate_seconds = room.estimate_seconds(ahead, pace)
+  :waiting(Place {
+    number,
+    ahead,
+    estimate_seconds,
+    is_draining: room.is_draining,
+    // Those at the front come back sooner, so that their sessions don't sit unused.
+    check_in_seconds: min(check_in_seconds, estimate_seconds else check_in_seconds),
+  })
 }
 
 fn join(caller: SignedIn<Text>, request: Request, ticket: Ticket) -> Response {
   timing = policy.current().timing
+  pace = portal.current_pace()
   database.write(request, caller, (room, _) => {
     applicant = room.join(ticket, timing) catch LineClosed(_) {
       fail error.conflict(code: "line_closed")
     }
 
-    http.json_of(200, standing(room, applicant, timing))
+    http.json_of(200, standing(room, applicant, pace, timing))
   })
 }
 
 fn check_in(caller: SignedIn<Text>, request: Request, ticket: Ticket) -> Response {
   timing = policy.current().timing
+  pace = portal.current_pace()
   database.write(request, caller, (room, _) => {
     applicant = error.found(room.check_in(ticket, timing))
-    http.json_of(200, standing(room, applicant, timing))
+    http.json_of(200, standing(room, applicant, pace, timing))
   })
 }
 
