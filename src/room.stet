@@ -78,6 +78,8 @@ pub data LineClosed {}
 
 pub const database = saved_state.Database<Room>.new()
 
+spec fn Room.holder(self, ticket: Str) -> Applicant? { @applicants.row(ticket) }
+
 pub fn Room.count(self, stage: Stage) -> Size {
   @applicants.count_by(it => it.stage, stage_key(stage))
 }
@@ -98,6 +100,10 @@ pub fn Room.count_ahead(self, applicant: Applicant) -> Size {
 
 // Puts a new ticket at the back of the line. For one that's already here, it's just a check-in.
 pub fn Room.join(edit self, ticket: Str, timing: Timing) -> Applicant {
+  claim fails == (@is_draining and (old self).holder(ticket) is none)
+  claim if succeeds { @holder(ticket) == result }
+  claim @applicants.differs_only_at(old @applicants, ticket)
+
   if @check_in(ticket, timing) is some(known) { return known }
   if @is_draining { fail LineClosed {} }
 
@@ -110,6 +116,17 @@ pub fn Room.join(edit self, ticket: Str, timing: Timing) -> Applicant {
 
 // Returns none if the ticket holds nothing.
 pub fn Room.check_in(edit self, ticket: Str, timing: Timing) -> Applicant? {
+  claim result == @holder(ticket) and @applicants.differs_only_at(old @applicants, ticket)
+  claim result?.number == (old self).holder(ticket)?.number
+  claim if (old self).holder(ticket) is some(was) and result is some(now) {
+    match was.stage {
+      :waiting | :away =>
+        now.stage is :waiting and now.deadline == @clock + 2 * timing.check_in_seconds
+      :admitted => now == was
+      :applying(_) => now.stage == was.stage and now.deadline == @clock + timing.idle_seconds
+    }
+  }
+
   var applicant = try @applicants.get(ticket)
   match applicant.stage {
     :waiting | :away => {
@@ -127,6 +144,15 @@ pub fn Room.check_in(edit self, ticket: Str, timing: Timing) -> Applicant? {
 // Records the step that an applicant is on, and returns false if the ticket has no session. Steps
 // may come in any order, since people go back to correct things.
 pub fn Room.reach_step(edit self, ticket: Str, step: Step, timing: Timing) -> Bool {
+  claim result == ((old self).holder(ticket)?.stage is some(:admitted | :applying(_)))
+  claim if result {
+    @holder(ticket) is some(now)
+      and now.stage == :applying(step)
+      and now.deadline == @clock + timing.idle_seconds
+  }
+
+  claim @applicants.differs_only_at(old @applicants, ticket)
+
   var applicant = @applicants.get(ticket) else return false
   if not applicant.stage.has_session() { return false }
 
@@ -146,6 +172,17 @@ pub fn Room.tick(edit self) {
 // Deals with at most `batch` applicants whose deadlines have passed, and returns how many. Someone
 // who was waiting begins their grace period, and anyone else is removed.
 pub fn Room.expire(edit self, batch: Size, timing: Timing) -> Size {
+  claim every ticket: Text {
+    if (old self).holder(ticket) is some(was) {
+      if was.deadline >= @clock {
+        @holder(ticket) == was
+      } else if was.stage is :waiting {
+        @holder(ticket) is some(now)
+          and (now == was or now.deadline == @clock + timing.grace_seconds)
+      }
+    }
+  }
+
   overdue = @applicants.all_by(it => it.deadline).before(@clock).limit(batch).to_list()
   for (ticket, applicant) in overdue {
     if applicant.stage is :waiting {
@@ -175,13 +212,54 @@ pub fn Room.estimate_seconds(self, ahead: Size, pace: Pace) -> Int? {
   pace.seconds_to_admit(people, @max_sessions)
 }
 
+// Returns the first `count` of those who are waiting and present.
+fn Room.front_of_line(self, count: Size) -> List<(Text, Applicant)> {
+  claim result.size <= count
+  claim every entry in result { @holder(entry.0) == entry.1 and entry.1.stage is :waiting }
+  claim every ticket: Text {
+    if @holder(ticket) is some(other) and other.stage is :waiting {
+      (any entry in result { entry.0 == ticket })
+        or every entry in result { entry.1.number <= other.number }
+    }
+  }
+
+  @applicants.all_by(it => it.line).limit(count).to_list()
+}
+
 // Gives sessions to as many from the front of the line as the portal can bear, up to `batch`.
 pub fn Room.admit(edit self, batch: Size, pace: Pace, timing: Timing) {
-  openings = pace.openings(@load(), @allowance(batch))
+  // It leaves everyone as they were, apart from those that it admits.
+  claim every ticket: Text {
+    if (old self).holder(ticket) is some(was) {
+      @holder(ticket) is some(now)
+        and (now == was
+          or was.stage is :waiting
+            and now.stage is :admitted
+            and now.deadline > was.deadline + timing.grace_seconds)
+    }
+  }
 
-  // Someone may be admitted just after losing their connection, so this covers the grace period.
-  deadline = @clock + timing.presence_seconds() + timing.grace_seconds + timing.start_seconds
-  for (ticket, applicant) in @applicants.all_by(it => it.line).limit(openings).to_list() {
+  // Nobody is left waiting who arrived before someone that it admits.
+  claim every chosen: Text, passed: Text {
+    if (old self).holder(chosen)?.stage is some(:waiting)
+        and @holder(chosen) is some(first)
+        and first.stage is :admitted
+        and @holder(passed) is some(second)
+        and second.stage is :waiting {
+      first.number <= second.number
+    }
+  }
+
+  openings = pace.openings(@load(), @allowance(batch))
+  front = @front_of_line(openings)
+  for done, (ticket, applicant) in front {
+    invariant every i in 0..done { @holder(front[i].0)?.stage is some(:admitted) }
+    invariant every other: Text {
+      @holder(other) == (old self).holder(other) or any i in 0..done { front[i].0 == other }
+    }
+
+    // They may have just lost their connection, so the session outlasts their grace period.
+    deadline = applicant.deadline + timing.grace_seconds + timing.start_seconds
     @applicants.put(ticket, Applicant { ..applicant, stage: :admitted, deadline })
   }
 }
@@ -199,5 +277,42 @@ pub Room is saved_state.Stored {
       numbers_in_order and before.last_number <= after.last_number,
     )
     proved require kept_numbers
+
+    kept_sessions = tx.keeps_rule(
+      "a session goes only to someone who is present, and never turns back into a place",
+      after.applicants.all_changes(before.applicants, (_, was, now) => {
+        match (was?.stage, now?.stage) {
+          (_, some(:admitted)) => was?.stage is some(:waiting)
+          (some(:admitted | :applying(_)), some(:waiting | :away)) => false
+          (none | some(:waiting | :away), some(:applying(_))) => false
+          else => true
+        }
+      }),
+    )
+    proved require kept_sessions
+
+    kept_drain = tx.keeps_rule(
+      "nobody joins or is admitted during a drain",
+      not before.is_draining or after.applicants.all_changes(before.applicants, (_, was, now) => {
+        was is not none and now?.stage is not some(:admitted)
+      }),
+    )
+    proved require kept_drain
+
+    has_same_controls =
+      after.max_sessions == before.max_sessions and after.is_draining == before.is_draining
+    kept_controls = tx.keeps_rule(
+      "a new limit or a drain leaves every applicant as they were",
+      has_same_controls or after.applicants.all_old_rows(before.applicants, _ => false),
+    )
+    proved require kept_controls
+
+    // This is only guarded, since a proof doesn't know that a signed-in caller has a name.
+    tx.guard_rule(
+      "the worker removes nobody before their deadline, unless a caller asks it to",
+      tx.user_id != "" or after.applicants.all_changes(before.applicants, (_, was, now) => {
+        now is not none or was is some(removed) and removed.deadline < before.clock
+      }),
+    )
   }
 }

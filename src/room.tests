@@ -1,0 +1,60 @@
+// These tests break the rules in `Room.rules` on purpose, so that it's noticed if one is weakened.
+
+fn ann_at(stage: Stage) -> Applicant { Applicant { number: 1, stage, deadline: 10 } }
+
+// Returns whether the rules let the worker change Ann's row from `was` to `now`.
+fn may_change(was: Applicant?, now: Applicant?, is_draining: Bool = false) -> Bool {
+  var before = Room { clock: 10, is_draining, last_number: was?.number else 0 }
+  if was is some(applicant) { before.applicants.put("ann", applicant) }
+
+  var after = copy before
+  after.last_number = 1
+  match now {
+    some(applicant) => after.applicants.put("ann", applicant)
+    none => after.applicants.remove("ann")
+  }
+
+  is_allowed(before, after)
+}
+
+fn is_allowed(before: Room, after: Room) -> Bool {
+  var tx = saved_state.fake_tx("", Moment.epoch())
+  saved_state.run_rules(before, after, edit tx)
+  tx.broken_rule is none
+}
+
+test "a newcomer gets the next number, and keeps it" {
+  earlier = Applicant { ..ann_at(:waiting), number: 0 }
+  expect may_change(none, ann_at(:waiting))
+  expect not may_change(none, earlier) and not may_change(ann_at(:waiting), earlier)
+}
+
+test "a session goes only to someone who is present, and never turns back into a place" {
+  expect may_change(ann_at(:waiting), ann_at(:admitted))
+  expect not may_change(ann_at(:away), ann_at(:admitted))
+  expect not may_change(none, ann_at(:admitted))
+  expect not may_change(ann_at(:waiting), ann_at(:applying(:form)))
+  expect not may_change(ann_at(:applying(:form)), ann_at(:waiting))
+}
+
+test "nobody joins or is admitted during a drain" {
+  expect may_change(ann_at(:admitted), ann_at(:applying(:identity)), is_draining: true)
+  expect not may_change(none, ann_at(:waiting), is_draining: true)
+  expect not may_change(ann_at(:waiting), ann_at(:admitted), is_draining: true)
+}
+
+test "a new limit or a drain leaves every applicant as they were" {
+  var before = Room { last_number: 1 }
+  before.applicants.put("ann", ann_at(:applying(:form)))
+  var after = copy before
+  if each(true, false) { after.max_sessions = 0 } else { after.is_draining = true }
+  expect is_allowed(before, after)
+
+  after.applicants.put("ann", Applicant { ..ann_at(:applying(:form)), deadline: 0 })
+  expect not is_allowed(before, after)
+}
+
+test "the worker removes nobody before their deadline" {
+  ann = ann_at(each(:away, :admitted, :applying(:upload)))
+  expect may_change(Applicant { ..ann, deadline: 9 }, none) and not may_change(ann, none)
+}
