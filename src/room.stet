@@ -74,6 +74,8 @@ pub type Room {
 
 pub Room is store.Tables
 
+pub fn Room.new() -> Room { Room {} }
+
 pub data LineClosed {}
 
 pub const database = saved_state.Database<Room>.new()
