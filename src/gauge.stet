@@ -12,34 +12,60 @@ pub data Service is Json {
   target_ms: Milliseconds,  // A slower response means that it's struggling.
 }
 
-pub data Gauge {
-  limit: Headcount,
-  response_ms: Int?,  // It's none before the first probe, and after one that failed.
+pub const probe_interval = 5s
+
+// Half a minute of bad probes is an overload, and not a blip.
+const overload_probes = 6
+
+// It takes two hours of good probes at full load to regain a whole capacity.
+const recovery_probes = 1440
+
+// `limit` reacts within seconds. But newcomers take many minutes to reach a later service, so a
+// limit that sprang all the way back would send it another overload before it had felt the first
+// newcomer. So an overload also lowers a ceiling on the limit, which only creeps back up.
+pub type Gauge {
+  pub readonly limit: Headcount,
+  pub readonly ceiling: Capacity,
+  pub readonly response_ms: Int? = none,  // It's none before the first probe, and if one fails.
+  bad_probes: Int = 0,  // in a row
+  users_at_onset: Size = 0,  // at the first of those probes
+  credit: Size = 0,  // toward the ceiling's next rise, which costs `recovery_probes`
 }
+  claim @limit <= @ceiling
 
 // The worker may have been restarted in the middle of a rush, so it begins with caution.
 pub fn Gauge.new(service: Service) -> Gauge {
-  Gauge { limit: service.capacity / 2, response_ms: none }
+  Gauge { limit: service.capacity / 2, ceiling: service.capacity }
 }
 
-// Cuts the limit quickly when the service struggles, and raises it slowly when it doesn't. A
-// service that's slow even when idle still gets a trickle of applicants.
-pub fn Gauge.after_probe(self, service: Service, response_ms: Int?) -> Gauge {
-  claim 1 <= result.limit <= service.capacity
-  claim (result.usable_limit() == 0) == (response_ms is none)
+// `users` is how many applicants were at the service's step when it was probed.
+pub fn Gauge.record(edit self, service: Service, response_ms: Int?, users: Size) {
+  claim if old @ceiling <= service.capacity { @ceiling <= service.capacity }
+  claim (@usable_limit() == 0) == (response_ms is none)
   claim if response_ms is some(ms) and ms <= service.target_ms {
-    result.limit > @limit or result.limit == service.capacity
+    @limit > old @limit or @limit == @ceiling
   } else {
-    result.limit < @limit or result.limit == 1
+    @limit < old @limit or @limit == 1
   }
 
-  limit = match response_ms {
-    some(ms) if ms <= service.target_ms => @limit + service.capacity.ceil_div(20)
-    some(_) => @limit * 3 / 4
-    none => @limit / 2
+  is_good = response_ms is some(ms) and ms <= service.target_ms
+  @response_ms = response_ms
+  @bad_probes = if is_good { 0 } else { @bad_probes + 1 }
+  if @bad_probes == 1 { @users_at_onset = users }
+
+  if is_good {
+    // A quick answer from a nearly idle service says little about what it can bear.
+    credit = @credit + service.capacity * min(users, @ceiling) / @ceiling
+    @ceiling = min(@ceiling + credit / recovery_probes, service.capacity)
+    @credit = credit % recovery_probes
+  } else if @bad_probes == overload_probes and @users_at_onset > 0 {
+    // The load may not be to blame, so one spell of trouble can at most halve the ceiling.
+    @ceiling = (@users_at_onset * 9 / 10).clamp(@ceiling.ceil_div(2), @ceiling)
   }
 
-  Gauge { limit: limit.clamp(1, service.capacity), response_ms }
+  // A service that's slow even when idle still gets a trickle of applicants.
+  wanted = if is_good { @limit + service.capacity.ceil_div(20) } else { @limit * 3 / 4 }
+  @limit = wanted.clamp(1, @ceiling)
 }
 
 // Nobody should be sent toward a service that isn't answering.

@@ -1,12 +1,44 @@
 const service = Service { capacity: 100, step_seconds: 60, target_ms: 500 }
 
-fn limit_after(limit: Headcount, response_ms: Int?) -> Int {
-  Gauge { limit, response_ms: none }.after_probe(service, response_ms).limit
+fn Gauge.repeat(edit self, probes: Int, response_ms: Int?, users: Size = 0) {
+  for _ in 0..probes { @record(service, response_ms, users) }
 }
 
-expect Gauge(service).usable_limit() == 0
-expect limit_after(80, 500) == 85
-expect limit_after(98, 0) == 100
-expect limit_after(80, 501) == 60
-expect limit_after(80, none) == 40
-expect limit_after(1, 9000) == 1
+test "the limit is cut quickly, and comes all the way back after a blip" {
+  var gauge = Gauge(service)
+  expect gauge.usable_limit() == 0
+  gauge.repeat(6, 500)
+  expect gauge.usable_limit() == 80
+  gauge.repeat(1, 501)
+  expect gauge.usable_limit() == 60
+  gauge.repeat(4, none)
+  expect gauge.usable_limit() == 0
+  gauge.repeat(20, 0)
+  expect gauge.usable_limit() == 100
+}
+
+test "after an overload, the limit stays under the load that caused it, and creeps up with use" {
+  var gauge = Gauge(service)
+  gauge.repeat(1, 2000, users: 70)
+  gauge.repeat(5, 2000, users: 90)
+  gauge.repeat(1000, 100, users: 0)
+  expect gauge.usable_limit() == 63
+  gauge.repeat(144, 100, users: 73)
+  expect gauge.usable_limit() == 73
+  gauge.repeat(1000, 100, users: 73)
+  expect gauge.usable_limit() == 100
+}
+
+test "a service that's slow when idle gets a trickle, and its whole capacity once it's mended" {
+  var gauge = Gauge(service)
+  gauge.repeat(1000, 2000)
+  expect gauge.usable_limit() == 1
+  gauge.repeat(20, 100)
+  expect gauge.usable_limit() == 100
+}
+
+test "one spell of trouble at most halves the ceiling" {
+  var gauge = Gauge(service)
+  gauge.repeat(1000, none, users: 3)
+  expect gauge.ceiling == 50
+}

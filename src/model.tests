@@ -8,6 +8,7 @@ const timing = Timing { check_in_seconds: 1, grace_seconds: 3, start_seconds: 2,
 // Uploads take so long that each session needs one of that service's two seats.
 const two_seats = Pace {
   limits: PerStep { identity: 9, form: 9, upload: 2 },
+  ceilings: PerStep { identity: 9, form: 9, upload: 2 },
   step_seconds: PerStep { identity: 1, form: 1, upload: 100 },
 }
 

@@ -1,5 +1,6 @@
 // Predicts the load on each service, and from that how many more applicants the portal can take.
-import ./steps { PerStep, Step }
+import ./gauge { Gauge, Service }
+import ./steps { PerStep, Step, per_step }
 import ./units { Headcount, Seconds }
 
 // How many admitted applicants are at each step.
@@ -9,7 +10,16 @@ pub fn session_count(load: Load) -> Int { load.identity + load.form + load.uploa
 
 pub data Pace {
   limits: PerStep<Headcount>,      // how many applicants each service can bear at once, for now
+  ceilings: PerStep<Headcount>,    // what the limits return to once any trouble has passed
   step_seconds: PerStep<Seconds>,  // how long an applicant typically spends on each step
+}
+
+pub fn Pace.of(services: PerStep<Service>, gauges: PerStep<Gauge>) -> Pace {
+  Pace {
+    limits: per_step(step => gauges.at(step).usable_limit()),
+    ceilings: per_step(step => Headcount(gauges.at(step).ceiling)),
+    step_seconds: per_step(step => services.at(step).step_seconds),
+  }
 }
 
 // By Little's law, a step with `count` people passes on `count / from` of them a second, and that
@@ -57,11 +67,12 @@ pub fn Pace.openings(self, load: Load, wanted: Size) -> Size {
 }
 
 // Returns how long it takes a full portal to admit this many people, at the rate of its tightest
-// limit. It's none if some limit lets nobody in.
+// ceiling, since the limits swing too much to plan by. It's none if some limit lets nobody in.
 pub fn Pace.seconds_to_admit(self, people: Size, max_sessions: Headcount?) -> Int? {
   var slowest = 0, session_seconds = 0
   for step in Step.all {
-    slowest = max(slowest, try turnover_seconds(people, @limits.at(step), @step_seconds.at(step)))
+    if @limits.at(step) == 0 { return none }
+    slowest = max(slowest, try turnover_seconds(people, @ceilings.at(step), @step_seconds.at(step)))
     session_seconds += @step_seconds.at(step)
   }
 

@@ -1,6 +1,7 @@
 // Uploads are the bottleneck here, at one applicant every two seconds.
 const usual = Pace {
   limits: PerStep { identity: 100, form: 1000, upload: 60 },
+  ceilings: PerStep { identity: 100, form: 1000, upload: 60 },
   step_seconds: PerStep { identity: 60, form: 600, upload: 120 },
 }
 

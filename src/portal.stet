@@ -4,12 +4,11 @@ import settings
 import tasks
 import web
 import server/http
-import ./gauge { Gauge, Service }
+import ./gauge { Gauge, Service, probe_interval }
 import ./pace { Pace }
 import ./policy
+import ./room { database }
 import ./steps { PerStep, Step, per_step }
-
-const probe_interval = 5s
 
 pub locked port Gauges = Panel { all, set }
 
@@ -22,14 +21,7 @@ pub fn Panel.new(services: PerStep<Service>) -> Panel {
 fn Panel.all(self) -> PerStep<Gauge> { @gauges }
 fn Panel.set(edit self, step: Step, gauge: Gauge) { @gauges.at(step) = gauge }
 
-pub fn current_pace() -> Pace {
-  gauges = Gauges.all()
-  services = policy.current().services
-  Pace {
-    limits: per_step(step => gauges.at(step).usable_limit()),
-    step_seconds: per_step(step => services.at(step).step_seconds),
-  }
-}
+pub fn current_pace() -> Pace { Pace.of(policy.current().services, Gauges.all()) }
 
 pub fn urls_from_env() -> PerStep<Url> {
   PerStep {
@@ -53,7 +45,9 @@ fn watch_service(step: Step, url: Url) {
     if tasks.is_canceled() { return }
     if response_ms is none { logging.warn("a probe failed", [("service", "{step}")]) }
 
-    Gauges.set(step, Gauges.all().at(step).after_probe(service, response_ms))
+    var reading = copy Gauges.all().at(step)
+    reading.record(service, response_ms, database.state().count(:applying(step)))
+    Gauges.set(step, reading)
     if tasks.sleep(probe_interval) is not :woke { return }
   }
 }

@@ -1,0 +1,134 @@
+// Plays out an opening day second by second, to see whether the forecast, the gauges and the
+// estimates work together. A service turns slow once it has more applicants than it really bears.
+import random
+import ./gauge { Gauge, Service }
+import ./pace { Pace }
+import ./room { Room, Timing }
+import ./steps { PerStep, Step, per_step }
+
+const timing = Timing { check_in_seconds: 120 }
+
+// Uploads are the bottleneck, at 1,800 applicants an hour.
+const services = PerStep {
+  identity: Service { capacity: 200, step_seconds: 120, target_ms: 500 },
+  form: Service { capacity: 1000, step_seconds: 600, target_ms: 500 },
+  upload: Service { capacity: 60, step_seconds: 120, target_ms: 500 },
+}
+
+// `steps_begun` is none while they're in line.
+data Person { ticket: Text, acts_at: Int, steps_begun: Int? = none, expects_entry_at: Int? = none }
+
+type Rush {
+  hall: Room = Room.new(),
+  people: List<Person> = [],
+  gauges: PerStep<Gauge>,
+  really_bears: PerStep<Int>,
+  rng: random.Rng,
+  second: Int = 0,
+  tally: Tally = Tally {},
+}
+
+data Tally { finished: Int = 0, peak_uploads: Int = 0, worst_estimate_error: Int = 0 }
+
+fn Rush.new(crowd: Size, seed: u64) -> Rush {
+  var rush = Rush {
+    gauges: per_step(step => Gauge(services.at(step))),
+    really_bears: per_step(step => Int(services.at(step).capacity)),
+    rng: random.new(seed),
+  }
+
+  for n in 0..crowd {
+    _ = rush.hall.join("{n}", timing)
+    rush.people.push(Person { ticket: "{n}", acts_at: 0 })
+  }
+
+  rush
+}
+
+fn Rush.run(edit self, minutes: Int) -> Tally {
+  for _ in 0..minutes * 60 {
+    if @second % 5 == 0 { @probe() }
+    current = Pace.of(services, @gauges)
+    @hall.tick()
+    expect @hall.expire(1, timing) == 0
+    @hall.admit(2000, current, timing)
+    for at in 0..@people.size {
+      if @people[at].acts_at == @second { @act(at, current) }
+    }
+
+    @tally.peak_uploads = max(@tally.peak_uploads, @hall.load().upload)
+    @second += 1
+  }
+
+  replace(edit @tally, Tally {})
+}
+
+fn Rush.probe(edit self) {
+  for step in Step.all {
+    users = @hall.count(:applying(step))
+    response_ms = if users > @really_bears.at(step) { 1500 } else { 100 }
+    @gauges.at(step).record(services.at(step), response_ms, users)
+  }
+}
+
+fn Rush.act(edit self, at: Size, current: Pace) {
+  edit person = @people[at]
+  match person.steps_begun {
+    none => {
+      applicant = @hall.check_in(person.ticket, timing) else panic("someone lost their place")
+      if applicant.stage.has_session() {
+        error = ((person.expects_entry_at else @second) - @second).abs()
+        @tally.worst_estimate_error = max(@tally.worst_estimate_error, error)
+        person.steps_begun = 0
+        person.acts_at += 1
+      } else {
+        ahead = @hall.count_ahead(applicant)
+        estimate = @hall.estimate_seconds(ahead, current) else panic("every service answers")
+
+        // They remember the first estimate that they get.
+        if person.expects_entry_at is none { person.expects_entry_at = @second + estimate }
+
+        person.acts_at += min(estimate, timing.check_in_seconds)
+      }
+    }
+    some(3) => {
+      @hall.leave(person.ticket)
+      @tally.finished += 1
+    }
+    some(begun) => {
+      step = Step.all[begun]
+      expect @hall.reach_step(person.ticket, step, timing)
+      typical = services.at(step).step_seconds
+      person.steps_begun = begun + 1
+      person.acts_at += typical / 2 + @rng.below(typical + 1)
+    }
+  }
+}
+
+test "a healthy portal is kept busy but not swamped, and the estimates are roughly right" {
+  set_time_limit(120s)
+  var rush = Rush(1800, each(1, 2))
+  hour = rush.run(minutes: 60)
+
+  // Nobody is expected to finish in the first 14 minutes, so the most that could is 1,380.
+  expect hour.finished >= 1380 * 3 / 4
+  expect hour.peak_uploads <= 60 * 4 / 3
+  expect hour.worst_estimate_error <= 20 * 60
+}
+
+test "admissions settle at what a weakened service bears, and rise again once it's mended" {
+  set_time_limit(120s)
+  var rush = Rush(3500, 1)
+  rush.really_bears.upload = 25  // That's 750 applicants an hour.
+
+  // 25 is under half of its capacity, so the ceiling takes two spells of trouble to get there.
+  _ = rush.run(minutes: 60)
+
+  weakened = rush.run(minutes: 60)
+  expect weakened.finished >= 750 * 2 / 3
+  expect weakened.peak_uploads <= 40
+
+  rush.really_bears.upload = 60
+  _ = rush.run(minutes: 60)
+  expect rush.run(minutes: 30).finished >= 900 * 2 / 3
+}
