@@ -6,8 +6,8 @@ import server/rules
 import ./portal
 import ./room { Timing, database }
 
-// Check-ins wait for each change, so one change edits no more rows than this.
-const batch_size = 2000
+// Check-ins wait for each change, so one change edits no more applicants than this.
+const batch_size = 1000
 
 pub fn run(timing: Timing) {
   while tasks.sleep(1s) is :woke and not http.is_stopping() {

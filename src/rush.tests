@@ -51,7 +51,7 @@ fn Rush.run(edit self, minutes: Int) -> Tally {
     current = Pace.of(services, @gauges)
     @hall.tick()
     expect @hall.expire(1, timing) == 0
-    @hall.admit(2000, current, timing)
+    @hall.admit(1000, current, timing)
     for at in 0..@people.size {
       if @people[at].acts_at == @second { @act(at, current) }
     }
