@@ -286,3 +286,15 @@ test "those waiting get estimates, unless nobody is being admitted" {
     expect check_in("di").json_at("is_draining") == "{is_drained}"
   })
 }
+
+test "a full line turns away newcomers, but not those who reconnect" {
+  with_portal_down(() => {
+    for ticket in everyone { _ = join(ticket) }
+    wait(60s)
+    expect join("ed").text_at("error") == "line_full"
+    expect join("bo").int_at("number") == 2
+
+    _ = leave("ann")
+    expect join("ed").int_at("number") == 5
+  })
+}

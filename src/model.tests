@@ -1,6 +1,6 @@
 // Compares the room with a plain list that follows README.md, and shares none of its logic.
 import ./pace { Pace }
-import ./room { LineClosed, Room, Timing }
+import ./room { Room, Timing }
 import ./steps { PerStep, Step }
 
 const timing = Timing { check_in_seconds: 1, grace_seconds: 3, start_seconds: 2, idle_seconds: 6 }
@@ -71,9 +71,9 @@ fn Model.pass_second(edit self) {
 
 fn join_both(edit actual: Room, edit model: Model, name: Name) {
   if model.join(name) {
-    _ = actual.join(name.name, timing)
+    _ = actual.join(name.name, timing, max_tickets: 9)
   } else {
-    expect actual.join(name.name, timing) fails LineClosed {}
+    expect actual.join(name.name, timing, max_tickets: 9) fails :line_closed
   }
 }
 

@@ -76,7 +76,7 @@ pub Room is store.Tables
 
 pub fn Room.new() -> Room { Room {} }
 
-pub data LineClosed {}
+pub type Refusal = line_closed | line_full
 
 pub const database = saved_state.Database<Room>.new()
 
@@ -101,13 +101,16 @@ pub fn Room.count_ahead(self, applicant: Applicant) -> Size {
 }
 
 // Puts a new ticket at the back of the line. For one that's already here, it's just a check-in.
-pub fn Room.join(edit self, ticket: Str, timing: Timing) -> Applicant {
-  claim fails == (@is_draining and (old self).holder(ticket) is none)
+pub fn Room.join(edit self, ticket: Str, timing: Timing, max_tickets: Headcount) -> Applicant {
+  claim fails
+    == ((old self).holder(ticket) is none
+      and (@is_draining or (old @applicants).size() >= max_tickets))
   claim if succeeds { @holder(ticket) == result }
   claim @applicants.differs_only_at(old @applicants, ticket)
 
   if @check_in(ticket, timing) is some(known) { return known }
-  if @is_draining { fail LineClosed {} }
+  if @is_draining { fail Refusal.line_closed }
+  if @applicants.size() >= max_tickets { fail Refusal.line_full }
 
   @last_number += 1
   deadline = @clock + timing.presence_seconds()

@@ -38,7 +38,7 @@ fn Rush.new(crowd: Size, seed: u64) -> Rush {
   }
 
   for n in 0..crowd {
-    _ = rush.hall.join("{n}", timing)
+    _ = rush.hall.join("{n}", timing, max_tickets: 1_000_000)
     rush.people.push(Person { ticket: "{n}", acts_at: 0 })
   }
 

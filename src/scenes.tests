@@ -7,7 +7,7 @@ const operator_token = "operator-token-0123456789"
 
 // The upload service is the bottleneck, and bears two applicants.
 const small_portal = `
-  { "services": {
+  { "max_tickets": 4, "services": {
     "identity": { "capacity": 20, "step_seconds": 60, "target_ms": 500 },
     "form": { "capacity": 20, "step_seconds": 60, "target_ms": 500 },
     "upload": { "capacity": 2, "step_seconds": 600, "target_ms": 500 }

@@ -4,9 +4,9 @@ import json { Json }
 import server/http { Request, Response, SignedIn }
 import server/verbs { Verbs }
 import ./pace { Pace }
-import ./policy
+import ./policy { Policy }
 import ./portal
-import ./room { Applicant, LineClosed, Room, Ticket, Timing, database }
+import ./room { Applicant, Room, Ticket, Timing, database }
 import ./steps { Step }
 
 pub fn add_routes(edit router: http.Router<Text>) {
@@ -50,11 +50,11 @@ fn standing(room: Room, applicant: Applicant, pace: Pace, timing: Timing) -> Sta
 }
 
 fn join(caller: SignedIn<Text>, request: Request, ticket: Ticket) -> Response {
-  timing = policy.current().timing
+  Policy { timing, max_tickets, .. } = policy.current()
   pace = portal.current_pace()
   database.write(request, caller, (room, _) => {
-    applicant = room.join(ticket, timing) catch LineClosed(_) {
-      fail error.conflict(code: "line_closed")
+    applicant = room.join(ticket, timing, max_tickets) catch refusal {
+      fail error.conflict(code: "{refusal}")
     }
 
     http.json_of(200, standing(room, applicant, pace, timing))
