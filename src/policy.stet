@@ -11,7 +11,8 @@ pub data Policy is Json {
   services: PerStep<Service>,
 
   // If newcomers could fill the memory, the store would refuse those who are reconnecting too.
-  max_tickets: Headcount = 1_000_000,
+  // The default is about as many as four cores can hear from at the default interval.
+  max_tickets: Headcount = 200_000,
 }
 
 pub fn current() -> Policy { settings.Given<Policy>.get() }
