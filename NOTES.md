@@ -11,3 +11,15 @@
 4. While I'm actively applying, I'm never thrown out, however far the limit is lowered.
 5. Nobody is admitted into capacity that I'm predicted to need for a later step.
 6. Once a drain begins, nobody joins or is admitted, and I can still finish my application.
+
+## Other rules that a user would notice
+- Deadlines count the worker's one-second rounds, so they stretch while it's down, overloaded or unable to save, and changing the machine's clock doesn't move them.
+- A ticket that has left or lapsed may join again, at the back.
+- Check-ins don't extend a session that hasn't begun. Until it lapses it counts as load on the identity service, so many no-shows slow the line.
+- Steps may come in any order, and a session has no greatest length.
+- `ahead` counts only those who are present, so it can grow when someone reconnects.
+- An estimate assumes that the portal runs at its ceilings, so it errs on the short side, and by more while a service is slow. It's null during a drain, an outage or a limit of 0.
+- A service that's slow even when idle still gets one applicant at a time.
+- At most 1,000 people are admitted in a second.
+- The operator's limit and a drain survive a restart. What the probes have learned doesn't: each limit starts again at half its capacity.
+- The worker keeps running once it's drained. SIGTERM stops it without a drain.
