@@ -17,7 +17,7 @@ Each URL gets a GET every 5 seconds, so choose one that slows down when its serv
 
 ## Routes
 
-The portal's gateway gives each applicant a ticket, which is any text of up to 256 bytes, and makes these calls for them. All are safe to repeat.
+The portal's gateway gives each applicant a ticket, which is up to 256 bytes with no slash, such as a UUID, and makes these calls for them. All are safe to repeat.
 
 | Call | What it does |
 |-|-|
@@ -66,9 +66,9 @@ These take the store and its indexes on trust.
 - A check-in restores a place that's still held, and renews a session that has begun. Expiry touches nobody before their deadline, and gives someone who was waiting the whole grace period.
 - Admission removes nobody, whatever the limits, and setting a limit or a drain changes no applicant. A session never turns back into a place.
 - Nobody joins or is admitted during a drain, and anyone with a session can still move between steps.
-- The number of openings keeps every forecast within its limit, and one more wouldn't, unless nobody more is wanted. It's zero if a service is already over its limit.
+- The number of openings passes the capacity check, and one more wouldn't, unless nobody more is wanted. It's zero if a service is already over its limit, and never zero for an empty portal that works.
 - A good probe raises a service's limit unless it's at its ceiling, and a bad one lowers it, but not below one.
 
 **Checked at run time:** no change removes someone before their deadline unless a caller made it.
 
-**Only tested:** the forecast's formula, counting the load and admitting just that many, the operator's limit, the ceiling, estimates, marking people away on time, the room's clock, probes, sign-in, the replies and recovery from crashes. The tests include a plain model of the room, a simulated opening day, and the whole worker under disk and network faults.
+**Only tested:** the forecast and the capacity check that uses it, counting the load, filling exactly the openings, the operator's limit, the ceiling, estimates, that overdue places and sessions do expire, the room's clock, probes, sign-in, the replies and recovery from crashes. The tests include a plain model of the room, a simulated opening day, and the whole worker under disk and network faults.
