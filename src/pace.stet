@@ -15,6 +15,12 @@ pub data Pace {
 }
 
 pub fn Pace.of(services: PerStep<Service>, gauges: PerStep<Gauge>) -> Pace {
+  claim every step: Step {
+    gauge = gauges.at(step)
+    result.limits.at(step) == (if gauge.response_ms is none { 0 } else { gauge.limit })
+      and result.step_seconds.at(step) == services.at(step).step_seconds
+  }
+
   Pace {
     limits: per_step(step => gauges.at(step).usable_limit()),
     ceilings: per_step(step => Headcount(gauges.at(step).ceiling)),
@@ -22,15 +28,52 @@ pub fn Pace.of(services: PerStep<Service>, gauges: PerStep<Gauge>) -> Pace {
   }
 }
 
+// Whether `seats` at a later step let people out as fast as `count` at an earlier one send them on.
+spec fn Pace.keeps_up(self, seats: Int, later: Step, count: Int, earlier: Step) -> Bool {
+  count * @step_seconds.at(later) <= seats * @step_seconds.at(earlier)
+}
+
+// Whether `seats` at a step are enough for those who are there and those on their way. Either there
+// is a seat for each of them, or the step keeps up with every earlier one. This is what the
+// forecast is proved against, so it must share no code with it.
+spec fn Pace.is_enough(self, seats: Int, step: Step, load: Load, newcomers: Int) -> Bool {
+  entering = load.identity + newcomers
+  match step {
+    :identity => entering <= seats
+    :form => entering + load.form <= seats
+      or load.form <= seats and @keeps_up(seats, :form, entering, :identity)
+    :upload => entering + load.form + load.upload <= seats
+      or load.upload <= seats
+        and @keeps_up(seats, :upload, entering, :identity)
+        and @keeps_up(seats, :upload, load.form, :form)
+  }
+}
+
+// Whether every service's limit is enough for those who have sessions, and `newcomers` more.
+pub spec fn Pace.has_capacity(self, load: Load, newcomers: Int) -> Bool {
+  @is_enough(@limits.identity, :identity, load, newcomers)
+    and @is_enough(@limits.form, :form, load, newcomers)
+    and @is_enough(@limits.upload, :upload, load, newcomers)
+}
+
 // By Little's law, a step with `count` people passes on `count / from` of them a second, and that
 // flow keeps this many busy at a later step that takes `to` seconds.
-fn wave(count: Size, from: Seconds, to: Seconds) -> Int { (count * to).ceil_div(from) }
+fn wave(count: Size, from: Seconds, to: Seconds) -> Int {
+  claim every seats: Int { (result <= seats) == (count * to <= seats * from) }
+
+  (count * to).ceil_div(from)
+}
 
 // Returns the most applicants that each service should expect at once. That's the largest wave
 // that has reached it or is on its way, though never more people than could still arrive.
 pub fn Pace.forecast(self, load: Load) -> PerStep<Int> {
   claim result.identity == load.identity
   claim result.form >= load.form and result.upload >= load.upload
+
+  // It's the fewest seats that are enough.
+  claim every step: Step, seats: Int {
+    (result.at(step) <= seats) == @is_enough(seats, step, load, 0)
+  }
 
   PerStep { identity, form, upload } = @step_seconds
   toward_form = wave(load.identity, identity, form)
@@ -43,6 +86,8 @@ pub fn Pace.forecast(self, load: Load) -> PerStep<Int> {
 }
 
 pub fn Pace.can_bear(self, load: Load, newcomers: Size) -> Bool {
+  claim result == @has_capacity(load, newcomers)
+
   peak = @forecast(PerStep { ..load, identity: load.identity + newcomers })
   peak.identity <= @limits.identity and peak.form <= @limits.form and peak.upload <= @limits.upload
 }
@@ -50,8 +95,8 @@ pub fn Pace.can_bear(self, load: Load, newcomers: Size) -> Bool {
 // Returns how many of `wanted` newcomers can be admitted now.
 pub fn Pace.openings(self, load: Load, wanted: Size) -> Size {
   claim result <= wanted
-  claim result == 0 or @can_bear(load, result)
-  claim result == wanted or not @can_bear(load, result + 1)
+  claim result == 0 or @has_capacity(load, result)
+  claim result == wanted or not @has_capacity(load, result + 1)
 
   // Whatever the forecast says, nobody is let in toward a service that's already over its limit,
   // and an empty portal that works is never left idle.
