@@ -28,6 +28,15 @@ pub fn Pace.of(services: PerStep<Service>, gauges: PerStep<Gauge>) -> Pace {
   }
 }
 
+// A Load for claims, whose sums can't overflow.
+pub spec data Crowd { identity: Int, form: Int, upload: Int }
+
+pub spec fn Crowd.total(self) -> Int { @identity + @form + @upload }
+
+spec fn crowd_of(load: Load, newcomers: Int) -> Crowd {
+  Crowd { identity: load.identity + newcomers, form: load.form, upload: load.upload }
+}
+
 // Whether `seats` at a later step let people out as fast as `count` at an earlier one send them on.
 spec fn Pace.keeps_up(self, seats: Int, later: Step, count: Int, earlier: Step) -> Bool {
   count * @step_seconds.at(later) <= seats * @step_seconds.at(earlier)
@@ -36,24 +45,22 @@ spec fn Pace.keeps_up(self, seats: Int, later: Step, count: Int, earlier: Step) 
 // Whether `seats` at a step are enough for those who are there and those on their way. Either there
 // is a seat for each of them, or the step keeps up with every earlier one. This is what the
 // forecast is proved against, so it must share no code with it.
-spec fn Pace.is_enough(self, seats: Int, step: Step, load: Load, newcomers: Int) -> Bool {
-  entering = load.identity + newcomers
+spec fn Pace.is_enough(self, seats: Int, step: Step, crowd: Crowd) -> Bool {
   match step {
-    :identity => entering <= seats
-    :form => entering + load.form <= seats
-      or load.form <= seats and @keeps_up(seats, :form, entering, :identity)
-    :upload => entering + load.form + load.upload <= seats
-      or load.upload <= seats
-        and @keeps_up(seats, :upload, entering, :identity)
-        and @keeps_up(seats, :upload, load.form, :form)
+    :identity => crowd.identity <= seats
+    :form => crowd.identity + crowd.form <= seats
+      or crowd.form <= seats and @keeps_up(seats, :form, crowd.identity, :identity)
+    :upload => crowd.total() <= seats
+      or crowd.upload <= seats
+        and @keeps_up(seats, :upload, crowd.identity, :identity)
+        and @keeps_up(seats, :upload, crowd.form, :form)
   }
 }
 
-// Whether every service's limit is enough for those who have sessions, and `newcomers` more.
-pub spec fn Pace.has_capacity(self, load: Load, newcomers: Int) -> Bool {
-  @is_enough(@limits.identity, :identity, load, newcomers)
-    and @is_enough(@limits.form, :form, load, newcomers)
-    and @is_enough(@limits.upload, :upload, load, newcomers)
+pub spec fn Pace.has_capacity(self, crowd: Crowd) -> Bool {
+  @is_enough(@limits.identity, :identity, crowd)
+    and @is_enough(@limits.form, :form, crowd)
+    and @is_enough(@limits.upload, :upload, crowd)
 }
 
 // By Little's law, a step with `count` people passes on `count / from` of them a second, and that
@@ -72,7 +79,7 @@ pub fn Pace.forecast(self, load: Load) -> PerStep<Int> {
 
   // It's the fewest seats that are enough.
   claim every step: Step, seats: Int {
-    (result.at(step) <= seats) == @is_enough(seats, step, load, 0)
+    (result.at(step) <= seats) == @is_enough(seats, step, crowd_of(load, 0))
   }
 
   PerStep { identity, form, upload } = @step_seconds
@@ -86,7 +93,7 @@ pub fn Pace.forecast(self, load: Load) -> PerStep<Int> {
 }
 
 pub fn Pace.can_bear(self, load: Load, newcomers: Size) -> Bool {
-  claim result == @has_capacity(load, newcomers)
+  claim result == @has_capacity(crowd_of(load, newcomers))
 
   peak = @forecast(PerStep { ..load, identity: load.identity + newcomers })
   peak.identity <= @limits.identity and peak.form <= @limits.form and peak.upload <= @limits.upload
@@ -95,8 +102,8 @@ pub fn Pace.can_bear(self, load: Load, newcomers: Size) -> Bool {
 // Returns how many of `wanted` newcomers can be admitted now.
 pub fn Pace.openings(self, load: Load, wanted: Size) -> Size {
   claim result <= wanted
-  claim result == 0 or @has_capacity(load, result)
-  claim result == wanted or not @has_capacity(load, result + 1)
+  claim result == 0 or @has_capacity(crowd_of(load, result))
+  claim result == wanted or not @has_capacity(crowd_of(load, result + 1))
 
   // Whatever the forecast says, nobody is let in toward a service that's already over its limit,
   // and an empty portal that works is never left idle.

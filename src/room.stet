@@ -2,7 +2,7 @@
 import json { Json }
 import server/saved_state { Tx }
 import server/store
-import ./pace { Load, Pace, session_count }
+import ./pace { Crowd, Load, Pace, session_count }
 import ./steps { PerStep, Step }
 import ./units { Headcount, Seconds }
 
@@ -82,12 +82,23 @@ pub const database = saved_state.Database<Room>.new()
 
 spec fn Room.holder(self, ticket: Str) -> Applicant? { @applicants.row(ticket) }
 
+spec fn Room.holders(self, stage: Stage) -> SpecMap<Text, Applicant> {
+  @applicants.contents().filter((_, applicant) => applicant.stage == stage)
+}
+
+spec fn Room.headcount(self, stage: Stage) -> Int { @holders(stage).size() }
+
 pub fn Room.count(self, stage: Stage) -> Size {
+  claim result == min(@headcount(stage), 1 << 50)  // The store counts no higher.
+
   @applicants.count_by(it => it.stage, stage_key(stage))
 }
 
 // Those who haven't begun may reach the identity service at any moment.
 pub fn Room.load(self) -> Load {
+  claim result.identity == @count(:admitted) + @count(:applying(:identity))
+  claim result.form == @count(:applying(:form)) and result.upload == @count(:applying(:upload))
+
   PerStep {
     identity: @count(:admitted) + @count(:applying(:identity)),
     form: @count(:applying(:form)),
@@ -217,36 +228,70 @@ pub fn Room.estimate_seconds(self, ahead: Size, pace: Pace) -> Int? {
   pace.seconds_to_admit(people, @max_sessions)
 }
 
-// Returns the first `count` of those who are waiting and present.
-fn Room.front_of_line(self, count: Size) -> List<(Text, Applicant)> {
-  claim result.size <= count
-  claim every entry in result { @holder(entry.0) == entry.1 and entry.1.stage is :waiting }
+// Returns the first of those who are waiting and present.
+fn Room.front_of_line(self) -> (Text, Applicant)? {
+  claim if result is some((ticket, first)) { @holder(ticket) == first and first.stage is :waiting }
   claim every ticket: Text {
     if @holder(ticket) is some(other) and other.stage is :waiting {
-      (any entry in result { entry.0 == ticket })
-        or every entry in result { entry.1.number <= other.number }
+      result is some((_, first)) and first.number <= other.number
     }
   }
 
-  @applicants.all_by(it => it.line).limit(count).to_list()
+  @applicants.all_by(it => it.line).limit(1).to_list().first()
 }
 
-// Gives sessions to as many from the front of the line as the portal can bear, up to `batch`.
-pub fn Room.admit(edit self, batch: Size, pace: Pace, timing: Timing) {
-  // It leaves everyone as they were, apart from those that it admits.
-  claim every ticket: Text {
-    if (old self).holder(ticket) is some(was) {
-      @holder(ticket) is some(now)
-        and (now == was
-          or was.stage is :waiting
-            and now.stage is :admitted
-            and now.deadline > was.deadline + timing.grace_seconds)
-    }
-  }
+fn Room.start_session(edit self, ticket: Str, applicant: Applicant, timing: Timing) {
+  proved require @holder(ticket) == applicant and applicant.stage is :waiting
 
-  // Nobody is left waiting who arrived before someone that it admits.
-  claim every chosen: Text, passed: Text {
-    if (old self).holder(chosen)?.stage is some(:waiting)
+  claim @holder(ticket) is some(now)
+    and now.stage is :admitted
+    and now.number == applicant.number
+    and now.deadline == applicant.deadline + timing.grace_seconds + timing.start_seconds
+  claim @applicants.differs_only_at(old @applicants, ticket)
+  claim @has_more_sessions(old self, 1)
+
+  // They may have just lost their connection, so the session outlasts their grace period.
+  deadline = applicant.deadline + timing.grace_seconds + timing.start_seconds
+  @applicants.put(ticket, Applicant { ..applicant, stage: :admitted, deadline })
+  prove every stage: Stage {
+    @holders(stage).without(ticket).size() == (old self).holders(stage).without(ticket).size()
+  } by {
+    same_size(@holders(stage).without(ticket), (old self).holders(stage).without(ticket))
+  }
+}
+
+proof fn same_size(these: SpecMap<Text, Applicant>, those: SpecMap<Text, Applicant>) {
+  require every ticket: Text { these.has(ticket) == those.has(ticket) }
+
+  claim these.size() == those.size()
+
+  pigeonhole(these.keys(), ticket => ticket, those.keys())
+  pigeonhole(those.keys(), ticket => ticket, these.keys())
+}
+
+spec fn Room.has_more_sessions(self, before: Room, count: Int) -> Bool {
+  @headcount(:admitted) == before.headcount(:admitted) + count and every step: Step {
+    @headcount(:applying(step)) == before.headcount(:applying(step))
+  }
+}
+
+// Everyone is as they were, apart from some who were waiting and have been admitted.
+spec fn Room.has_only_admitted_since(self, before: Room, timing: Timing) -> Bool {
+  every ticket: Text {
+    @holder(ticket) == before.holder(ticket)
+      or before.holder(ticket) is some(was)
+        and was.stage is :waiting
+        and @holder(ticket) is some(now)
+        and now.stage is :admitted
+        and now.number == was.number
+        and now.deadline == was.deadline + timing.grace_seconds + timing.start_seconds
+  }
+}
+
+// Nobody is left waiting who arrived before someone who has been admitted.
+spec fn Room.has_passed_nobody_since(self, before: Room) -> Bool {
+  every chosen: Text, passed: Text {
+    if before.holder(chosen)?.stage is some(:waiting)
         and @holder(chosen) is some(first)
         and first.stage is :admitted
         and @holder(passed) is some(second)
@@ -254,18 +299,44 @@ pub fn Room.admit(edit self, batch: Size, pace: Pace, timing: Timing) {
       first.number <= second.number
     }
   }
+}
+
+// Whether the operator and the portal allow the sessions that there are, and `newcomers` more.
+spec fn Room.has_space_for(self, newcomers: Int, pace: Pace) -> Bool {
+  crowd = Crowd {
+    identity: newcomers + @headcount(:admitted) + @headcount(:applying(:identity)),
+    form: @headcount(:applying(:form)),
+    upload: @headcount(:applying(:upload)),
+  }
+
+  not @is_draining
+    and pace.has_capacity(crowd)
+    and if @max_sessions is some(limit) { crowd.total() <= limit }
+}
+
+// Gives sessions to as many from the front of the line as the portal can bear, up to `batch`.
+pub fn Room.admit(edit self, batch: Headcount, pace: Pace, timing: Timing) {
+  claim @has_only_admitted_since(old self, timing)
+  claim @has_passed_nobody_since(old self)
+
+  // If it admits anyone, then all of the sessions, old and new, fit within every limit.
+  claim @has_space_for(0, pace) or identical(self, old self)
+
+  // It only leaves someone waiting if it has admitted a whole batch, or one more wouldn't fit.
+  claim @headcount(:admitted) <= (old self).headcount(:admitted) + batch
+  claim @headcount(:admitted) == (old self).headcount(:admitted) + batch
+    or not @has_space_for(1, pace)
+    or every ticket: Text { @holder(ticket)?.stage is not some(:waiting) }
 
   openings = pace.openings(@load(), @allowance(batch))
-  front = @front_of_line(openings)
-  for done, (ticket, applicant) in front {
-    invariant every i in 0..done { @holder(front[i].0)?.stage is some(:admitted) }
-    invariant every other: Text {
-      @holder(other) == (old self).holder(other) or any i in 0..done { front[i].0 == other }
-    }
+  for done in 0..openings {
+    invariant @has_more_sessions(old self, done)
+    invariant done > 0 or identical(self, old self)
+    invariant @has_only_admitted_since(old self, timing)
+    invariant @has_passed_nobody_since(old self)
 
-    // They may have just lost their connection, so the session outlasts their grace period.
-    deadline = applicant.deadline + timing.grace_seconds + timing.start_seconds
-    @applicants.put(ticket, Applicant { ..applicant, stage: :admitted, deadline })
+    (ticket, applicant) = @front_of_line() else break
+    @start_session(ticket, applicant, timing)
   }
 }
 
