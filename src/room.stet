@@ -1,4 +1,6 @@
 // The saved state: who holds a place, and every way in which that can change.
+part admission, room_rules
+
 import json { Json }
 import server/saved_state { Tx }
 import server/store
@@ -210,185 +212,4 @@ pub fn Room.expire(edit self, batch: Size, timing: Timing) -> Size {
   }
 
   overdue.size
-}
-
-// Returns how many of `wanted` newcomers the operator's controls let in.
-fn Room.allowance(self, wanted: Size) -> Size {
-  if @is_draining { return 0 }
-  limit = @max_sessions else return wanted
-  (limit - session_count(@load())).clamp(0, wanted)
-}
-
-// Estimates the wait of someone who has `ahead` people before them, or returns none while nobody
-// is being admitted.
-pub fn Room.estimate_seconds(self, ahead: Size, pace: Pace) -> Int? {
-  if @is_draining { return none }
-  people = ahead + 1
-  if @allowance(people) == people and pace.can_bear(@load(), people) { return 1 }
-  pace.seconds_to_admit(people, @max_sessions)
-}
-
-// Returns the first of those who are waiting and present.
-fn Room.front_of_line(self) -> (Text, Applicant)? {
-  claim if result is some((ticket, first)) { @holder(ticket) == first and first.stage is :waiting }
-  claim every ticket: Text {
-    if @holder(ticket) is some(other) and other.stage is :waiting {
-      result is some((_, first)) and first.number <= other.number
-    }
-  }
-
-  @applicants.all_by(it => it.line).limit(1).to_list().first()
-}
-
-fn Room.start_session(edit self, ticket: Str, applicant: Applicant, timing: Timing) {
-  proved require @holder(ticket) == applicant and applicant.stage is :waiting
-
-  claim @holder(ticket) is some(now)
-    and now.stage is :admitted
-    and now.number == applicant.number
-    and now.deadline == applicant.deadline + timing.grace_seconds + timing.start_seconds
-  claim @applicants.differs_only_at(old @applicants, ticket)
-  claim @has_more_sessions(old self, 1)
-
-  // They may have just lost their connection, so the session outlasts their grace period.
-  deadline = applicant.deadline + timing.grace_seconds + timing.start_seconds
-  @applicants.put(ticket, Applicant { ..applicant, stage: :admitted, deadline })
-  prove every stage: Stage {
-    @holders(stage).without(ticket).size() == (old self).holders(stage).without(ticket).size()
-  } by {
-    same_size(@holders(stage).without(ticket), (old self).holders(stage).without(ticket))
-  }
-}
-
-proof fn same_size(these: SpecMap<Text, Applicant>, those: SpecMap<Text, Applicant>) {
-  require every ticket: Text { these.has(ticket) == those.has(ticket) }
-
-  claim these.size() == those.size()
-
-  pigeonhole(these.keys(), ticket => ticket, those.keys())
-  pigeonhole(those.keys(), ticket => ticket, these.keys())
-}
-
-spec fn Room.has_more_sessions(self, before: Room, count: Int) -> Bool {
-  @headcount(:admitted) == before.headcount(:admitted) + count and every step: Step {
-    @headcount(:applying(step)) == before.headcount(:applying(step))
-  }
-}
-
-// Everyone is as they were, apart from some who were waiting and have been admitted.
-spec fn Room.has_only_admitted_since(self, before: Room, timing: Timing) -> Bool {
-  every ticket: Text {
-    @holder(ticket) == before.holder(ticket)
-      or before.holder(ticket) is some(was)
-        and was.stage is :waiting
-        and @holder(ticket) is some(now)
-        and now.stage is :admitted
-        and now.number == was.number
-        and now.deadline == was.deadline + timing.grace_seconds + timing.start_seconds
-  }
-}
-
-// Nobody is left waiting who arrived before someone who has been admitted.
-spec fn Room.has_passed_nobody_since(self, before: Room) -> Bool {
-  every chosen: Text, passed: Text {
-    if before.holder(chosen)?.stage is some(:waiting)
-        and @holder(chosen) is some(first)
-        and first.stage is :admitted
-        and @holder(passed) is some(second)
-        and second.stage is :waiting {
-      first.number <= second.number
-    }
-  }
-}
-
-// Whether the operator and the portal allow the sessions that there are, and `newcomers` more.
-spec fn Room.has_space_for(self, newcomers: Int, pace: Pace) -> Bool {
-  crowd = Crowd {
-    identity: newcomers + @headcount(:admitted) + @headcount(:applying(:identity)),
-    form: @headcount(:applying(:form)),
-    upload: @headcount(:applying(:upload)),
-  }
-
-  not @is_draining
-    and pace.has_capacity(crowd)
-    and if @max_sessions is some(limit) { crowd.total() <= limit }
-}
-
-// Gives sessions to as many from the front of the line as the portal can bear, up to `batch`.
-pub fn Room.admit(edit self, batch: Headcount, pace: Pace, timing: Timing) {
-  claim @has_only_admitted_since(old self, timing)
-  claim @has_passed_nobody_since(old self)
-
-  // If it admits anyone, then all of the sessions, old and new, fit within every limit.
-  claim @has_space_for(0, pace) or identical(self, old self)
-
-  // It only leaves someone waiting if it has admitted a whole batch, or one more wouldn't fit.
-  claim @headcount(:admitted) <= (old self).headcount(:admitted) + batch
-  claim @headcount(:admitted) == (old self).headcount(:admitted) + batch
-    or not @has_space_for(1, pace)
-    or every ticket: Text { @holder(ticket)?.stage is not some(:waiting) }
-
-  openings = pace.openings(@load(), @allowance(batch))
-  for done in 0..openings {
-    invariant @has_more_sessions(old self, done)
-    invariant done > 0 or identical(self, old self)
-    invariant @has_only_admitted_since(old self, timing)
-    invariant @has_passed_nobody_since(old self)
-
-    (ticket, applicant) = @front_of_line() else break
-    @start_session(ticket, applicant, timing)
-  }
-}
-
-pub Room is saved_state.Stored {
-  fn rules(before: Room, after: Room, edit tx: Tx) {
-    numbers_in_order = after.applicants.all_changes(before.applicants, (_, was, now) => {
-      applicant = now else return true
-      if was is some(earlier) { return applicant.number == earlier.number }
-      applicant.number == after.last_number == before.last_number + 1
-    })
-
-    kept_numbers = tx.keeps_rule(
-      "a newcomer gets the next number, and keeps it",
-      numbers_in_order and before.last_number <= after.last_number,
-    )
-    proved require kept_numbers
-
-    kept_sessions = tx.keeps_rule(
-      "a session goes only to someone who is present, and never turns back into a place",
-      after.applicants.all_changes(before.applicants, (_, was, now) => {
-        match (was?.stage, now?.stage) {
-          (_, some(:admitted)) => was?.stage is some(:waiting)
-          (some(:admitted | :applying(_)), some(:waiting | :away)) => false
-          (none | some(:waiting | :away), some(:applying(_))) => false
-          else => true
-        }
-      }),
-    )
-    proved require kept_sessions
-
-    kept_drain = tx.keeps_rule(
-      "nobody joins or is admitted during a drain",
-      not before.is_draining or after.applicants.all_changes(before.applicants, (_, was, now) => {
-        was is not none and now?.stage is not some(:admitted)
-      }),
-    )
-    proved require kept_drain
-
-    has_same_controls =
-      after.max_sessions == before.max_sessions and after.is_draining == before.is_draining
-    kept_controls = tx.keeps_rule(
-      "a new limit or a drain leaves every applicant as they were",
-      has_same_controls or after.applicants.all_old_rows(before.applicants, _ => false),
-    )
-    proved require kept_controls
-
-    // This is only guarded, since a proof doesn't know that a signed-in caller has a name.
-    tx.guard_rule(
-      "the worker removes nobody before their deadline, unless a caller asks it to",
-      tx.user_id != "" or after.applicants.all_changes(before.applicants, (_, was, now) => {
-        now is not none or was is some(removed) and removed.deadline < before.clock
-      }),
-    )
-  }
 }

@@ -1,0 +1,55 @@
+// What every saved change has to obey, whichever route or job makes it.
+part of room
+
+pub Room is saved_state.Stored {
+  fn rules(before: Room, after: Room, edit tx: Tx) {
+    numbers_in_order = after.applicants.all_changes(before.applicants, (_, was, now) => {
+      applicant = now else return true
+      if was is some(earlier) { return applicant.number == earlier.number }
+      applicant.number == after.last_number == before.last_number + 1
+    })
+
+    kept_numbers = tx.keeps_rule(
+      "a newcomer gets the next number, and keeps it",
+      numbers_in_order and before.last_number <= after.last_number,
+    )
+    proved require kept_numbers
+
+    kept_sessions = tx.keeps_rule(
+      "a session goes only to someone who is present, and never turns back into a place",
+      after.applicants.all_changes(before.applicants, (_, was, now) => {
+        match (was?.stage, now?.stage) {
+          (_, some(:admitted)) => was?.stage is some(:waiting)
+          (some(:admitted | :applying(_)), some(:waiting | :away)) => false
+          (none | some(:waiting | :away), some(:applying(_))) => false
+          else => true
+        }
+      }),
+    )
+    proved require kept_sessions
+
+    kept_drain = tx.keeps_rule(
+      "nobody joins or is admitted during a drain",
+      not before.is_draining or after.applicants.all_changes(before.applicants, (_, was, now) => {
+        was is not none and now?.stage is not some(:admitted)
+      }),
+    )
+    proved require kept_drain
+
+    has_same_controls =
+      after.max_sessions == before.max_sessions and after.is_draining == before.is_draining
+    kept_controls = tx.keeps_rule(
+      "a new limit or a drain leaves every applicant as they were",
+      has_same_controls or after.applicants.all_old_rows(before.applicants, _ => false),
+    )
+    proved require kept_controls
+
+    // This is only guarded, since a proof doesn't know that a signed-in caller has a name.
+    tx.guard_rule(
+      "the worker removes nobody before their deadline, unless a caller asks it to",
+      tx.user_id != "" or after.applicants.all_changes(before.applicants, (_, was, now) => {
+        now is not none or was is some(removed) and removed.deadline < before.clock
+      }),
+    )
+  }
+}
