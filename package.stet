@@ -6,3 +6,4 @@ limits src/main.stet
   may connect to $IDENTITY_URL, $FORM_URL, $UPLOAD_URL
   may read $--config, $BACKUP_SENT
   may edit ($DATA or data)
+  nobody may use saved_state.Tx.skip_proof

@@ -85,7 +85,8 @@ spec fn Room.has_passed_nobody_since(self, before: Room) -> Bool {
         and first.stage is :admitted
         and @holder(passed) is some(second)
         and second.stage is :waiting {
-      first.number <= second.number
+      first.number < second.number
+        or first.number == second.number and not before.has_distinct_numbers()
     }
   }
 }

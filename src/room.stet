@@ -201,6 +201,10 @@ pub fn Room.expire(edit self, batch: Size, timing: Timing) -> Size {
     }
   }
 
+  claim every ticket: Text {
+    if @holder(ticket) is some(now) { (old self).holder(ticket)?.number == now.number }
+  }
+
   overdue = @applicants.all_by(it => it.deadline).before(@clock).limit(batch).to_list()
   for (ticket, applicant) in overdue {
     if applicant.stage is :waiting {

@@ -29,6 +29,20 @@ test "a newcomer gets the next number, and keeps it" {
   expect not may_change(none, earlier) and not may_change(ann_at(:waiting), earlier)
 }
 
+test "two newcomers can't share a number, even if someone is removed to make up for one" {
+  var before = Room { clock: 11, last_number: 1 }
+  before.applicants.put("ann", ann_at(:away))
+  newcomer = Applicant { number: 2, stage: :waiting, deadline: 20 }
+  var after = copy before
+  after.last_number = 2
+  after.applicants.put("bo", newcomer)
+  expect is_allowed(before, after)
+
+  after.applicants.put("cy", newcomer)
+  if each(false, true) { after.applicants.remove("ann") }
+  expect not is_allowed(before, after)
+}
+
 test "a session goes only to someone who is present, and never turns back into a place" {
   expect may_change(ann_at(:waiting), ann_at(:admitted))
   expect not may_change(ann_at(:away), ann_at(:admitted))

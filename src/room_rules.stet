@@ -1,12 +1,27 @@
 // What every saved change has to obey, whichever route or job makes it.
 part of room
 
+// No two applicants share a number, and nobody has one that's still to be given out.
+spec fn Room.has_distinct_numbers(self) -> Bool {
+  every ticket: Text, other: Text {
+    if @holder(ticket) is some(applicant) {
+      applicant.number <= @last_number
+        and (other == ticket or @holder(other)?.number != applicant.number)
+    }
+  }
+}
+
+pub proof fn new_room_has_distinct_numbers() { claim Room {}.has_distinct_numbers() }
+
 pub Room is saved_state.Stored {
   fn rules(before: Room, after: Room, edit tx: Tx) {
     numbers_in_order = after.applicants.all_changes(before.applicants, (_, was, now) => {
-      applicant = now else return true
+      applicant = now else return after.last_number == before.last_number
       if was is some(earlier) { return applicant.number == earlier.number }
+
+      // Nobody is removed as a number is given out, so one more row means just one newcomer.
       applicant.number == after.last_number == before.last_number + 1
+        and after.applicants.size() == before.applicants.size() + 1
     })
 
     kept_numbers = tx.keeps_rule(
@@ -14,6 +29,9 @@ pub Room is saved_state.Stored {
       numbers_in_order and before.last_number <= after.last_number,
     )
     proved require kept_numbers
+    if not tx.skips_proof {
+      proved require if before.has_distinct_numbers() { after.has_distinct_numbers() }
+    }
 
     kept_sessions = tx.keeps_rule(
       "a session goes only to someone who is present, and never turns back into a place",
