@@ -184,26 +184,40 @@ pub fn Room.leave(edit self, ticket: Str) { @applicants.remove(ticket) }
 
 // An empty room has nothing to time, so it spares the disk.
 pub fn Room.tick(edit self) {
+  claim @clock == old @clock + if @applicants.size() == 0 { 0 } else { 1 }
+  claim identical(self, Room { ..old self, clock: @clock })
+
   if @applicants.size() > 0 { @clock += 1 }
 }
 
-// Deals with at most `batch` applicants whose deadlines have passed, and returns how many. Someone
-// who was waiting begins their grace period, and anyone else is removed.
-pub fn Room.expire(edit self, batch: Size, timing: Timing) -> Size {
+spec fn Room.is_overdue(self, ticket: Str) -> Bool {
+  @holder(ticket) is some(applicant) and applicant.deadline < @clock
+}
+
+// Someone who was waiting is away, with the whole grace period to come, and anyone else is gone.
+spec fn Room.has_lapsed_since(self, before: Room, ticket: Str, timing: Timing) -> Bool {
+  if before.holder(ticket) is some(was) and was.stage is :waiting {
+    @holder(ticket) is some(now)
+      and now.stage is :away
+      and now.number == was.number
+      and now.deadline == @clock + timing.grace_seconds
+  } else {
+    @holder(ticket) is none
+  }
+}
+
+// Deals with at most `batch` applicants whose deadlines have passed, and returns how many.
+pub fn Room.expire(edit self, batch: Headcount, timing: Timing) -> Size {
+  claim @clock == old @clock and result <= batch
   claim every ticket: Text {
-    if (old self).holder(ticket) is some(was) {
-      if was.deadline >= @clock {
-        @holder(ticket) == was
-      } else if was.stage is :waiting {
-        @holder(ticket) is some(now)
-          and (now == was or now.deadline == @clock + timing.grace_seconds)
-      }
-    }
+    @holder(ticket) == (old self).holder(ticket)
+      or (old self).is_overdue(ticket) and @has_lapsed_since(old self, ticket, timing)
   }
 
-  claim every ticket: Text {
-    if @holder(ticket) is some(now) { (old self).holder(ticket)?.number == now.number }
-  }
+  // A short batch means that it has finished, and any other has made progress.
+  claim result == batch or every ticket: Text { not @is_overdue(ticket) }
+  claim result == 0
+    or any ticket: Text { (old self).is_overdue(ticket) and not @is_overdue(ticket) }
 
   overdue = @applicants.all_by(it => it.deadline).before(@clock).limit(batch).to_list()
   for (ticket, applicant) in overdue {
