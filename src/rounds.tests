@@ -1,0 +1,74 @@
+// Sends more than one batch of applicants through the real round.
+import settings
+import system { FakeDisk }
+import server/saved_state
+import ./gauge { Service }
+import ./panels { warm_up }
+import ./policy { Policy }
+import ./portal { Gauges, Panel }
+import ./room { Applicant }
+import ./steps { per_step }
+
+const timing = Timing { check_in_seconds: 1, grace_seconds: 3, start_seconds: 2, idle_seconds: 6 }
+const services = per_step(_ => Service { capacity: 10_000, step_seconds: 60, target_ms: 500 })
+
+with Fs, Disk, FileInfo, FileControl = FakeDisk.new()
+with saved_state.Store = database.open_in("data")
+with settings.Given = settings.give(Policy { services }), Gauges = Panel(services)
+
+// Each ticket is named after the number that it gets. Nobody is admitted until `warm_up`.
+fn line_up(crowd: Size) {
+  for number in 1..=crowd {
+    _ = database.change(rules.no_caller(), (room, _) => room.join("{number}", timing, 10_000))
+  }
+}
+
+fn check_in(number: Int) -> Applicant? {
+  database.change(rules.no_caller(), (room, _) => room.check_in("{number}", timing))
+}
+
+fn pass_seconds(seconds: Size) {
+  for _ in 0..seconds { run_round(timing) }
+}
+
+data Counts { waiting: Int = 0, away: Int = 0, admitted: Int = 0 }
+
+fn counts() -> Counts {
+  now = database.state()
+  Counts { waiting: now.count(:waiting), away: now.count(:away), admitted: now.count(:admitted) }
+}
+
+test "when thousands fall silent together, they're all away on time, and all removed on time" {
+  dropped = each(1000, 1001, 2500)
+  line_up(dropped + 1)
+  pass_seconds(2)
+  expect counts() == Counts { waiting: dropped + 1 }
+
+  // The portal opens in the very round that finds them silent, and only the last is still there.
+  _ = check_in(dropped + 1)
+  warm_up(services)
+  for _ in 0..=timing.grace_seconds {
+    pass_seconds(1)
+    expect counts() == Counts { away: dropped, admitted: 1 }
+  }
+
+  pass_seconds(1)
+  expect counts() == Counts { admitted: 1 }
+  expect check_in(dropped + 1)?.stage is some(:admitted)
+}
+
+test "thousands who reconnect in their last second are admitted in order, 1,000 in a round" {
+  line_up(2500)
+  pass_seconds(6)
+  expect counts() == Counts { away: 2500 }
+  for number in reverse 1..=2500 { expect check_in(number)?.number == number }
+
+  warm_up(services)
+  pass_seconds(1)
+  for number in 1..=2500 {
+    expect check_in(number)?.stage.has_session() == (number <= 1000)
+  }
+
+  pass_seconds(2)
+  expect counts() == Counts { admitted: 2500 }
+}
