@@ -1,19 +1,39 @@
-// Compares the room with a plain list that follows README.md, and shares none of its logic.
-import ./pace { Pace }
-import ./room { Room, Timing }
+// Compares the room, on its real store and rounds, with a plain list that follows README.md and
+// shares none of its logic.
+import settings
+import system { FakeDisk, FakeEnv }
+import server/auth
+import server/config
+import server/credentials
+import server/rules { no_caller }
+import server/saved_state
+import ./gauge { Service }
+import ./panels { warm_up }
+import ./policy { Policy }
+import ./portal { Gauges, Panel }
+import ./room { Refusal, Timing, database }
+import ./rounds { run_round }
 import ./steps { PerStep, Step }
 
 const timing = Timing { check_in_seconds: 1, grace_seconds: 3, start_seconds: 2, idle_seconds: 6 }
 
 // Uploads take so long that each session needs one of that service's two seats.
-const two_seats = Pace {
-  limits: PerStep { identity: 9, form: 9, upload: 2 },
-  ceilings: PerStep { identity: 9, form: 9, upload: 2 },
-  step_seconds: PerStep { identity: 1, form: 1, upload: 100 },
+const services = PerStep {
+  identity: Service { capacity: 9, step_seconds: 1, target_ms: 500 },
+  form: Service { capacity: 9, step_seconds: 1, target_ms: 500 },
+  upload: Service { capacity: 2, step_seconds: 100, target_ms: 500 },
 }
+
+const token = "gateway-token-0123456789"
+
+with Env = FakeEnv { vars: Map.of_pairs([("TOKENS", "gateway:{token}")]) }
+with Fs, Disk, FileInfo, FileControl = FakeDisk.new()
+with saved_state.Store = database.open_in("data")
+with settings.Given = settings.give(Policy { services }), Gauges = Panel(services)
 
 type Name = ann | bo | cy | di
 type Few = Int where 0 <= it <= 4
+type SmallBatch = Int where 1 <= it <= 3
 
 type Event =
   | join(Name)
@@ -56,11 +76,12 @@ fn Model.reach(edit self, name: Name, step: Step) -> Bool {
   true
 }
 
-fn Model.pass_second(edit self) {
+fn Model.pass_second(edit self, batch: SmallBatch) {
   for edit person in @people { person.silent_for += 1 }
   @people.retain(person => person.silent_for <= person.longest_silence())
 
   var free = if @is_draining { 0 } else { @seats - @people.count(it => it.is_admitted) }
+  free = min(free, batch)
   for edit person in @people {
     if free > 0 and person.is_present_in_line() {
       person.is_admitted = true
@@ -69,54 +90,63 @@ fn Model.pass_second(edit self) {
   }
 }
 
-fn join_both(edit actual: Room, edit model: Model, name: Name) {
-  if model.join(name) {
-    _ = actual.join(name.name, timing, max_tickets: 9)
-  } else {
-    expect actual.join(name.name, timing, max_tickets: 9) fails :line_closed
-  }
+fn gateway() -> rules.Actor<Text> {
+  found = auth.verify_token(credentials.any_from_text(token), config.tokens_from_env("TOKENS"))
+  verified = found else panic("the token is in the list")
+  rules.verified_user(verified.with_stamp(""))
 }
 
-fn check_in_both(edit actual: Room, edit model: Model, name: Name) {
-  found = actual.check_in(name.name, timing)
+fn join(name: Name) {
+  _ = database.change(gateway(), (room, _) => room.join(name.name, timing, max_tickets: 9))
+}
+
+fn join_both(edit model: Model, name: Name) {
+  if model.join(name) { join(name) } else { expect join(name) fails Refusal.line_closed }
+}
+
+fn check_in_both(edit model: Model, name: Name) {
+  found = database.change(gateway(), (room, _) => room.check_in(name.name, timing))
   expect model.hear_from(name) == (found is not none)
 
   applicant = found else return
   at = model.people.find_where(it => it.name == name) else panic("they were just heard from")
   expect applicant.stage.has_session() == model.people[at].is_admitted
-  expect actual.count_ahead(applicant) == model.people[..at].count(it => it.is_present_in_line())
+  expect database.state().count_ahead(applicant)
+    == model.people[..at].count(it => it.is_present_in_line())
 }
 
-test "the room agrees with a plain list" (events: List<Event>) {
-  var actual = Room.new(), model = Model {}
+test "the room agrees with a plain list" (events: List<Event>, batch: SmallBatch) {
+  warm_up(services)
+  var model = Model {}
   for event in events {
     match event {
-      :join(name) => join_both(edit actual, edit model, name)
-      :everyone_joins => for name in Name.all { join_both(edit actual, edit model, name) }
-      :check_in(name) => check_in_both(edit actual, edit model, name)
+      :join(name) => join_both(edit model, name)
+      :everyone_joins => for name in Name.all { join_both(edit model, name) }
+      :check_in(name) => check_in_both(edit model, name)
       :reach(name, step) => {
-        expect actual.reach_step(name.name, step, timing) == model.reach(name, step)
+        went_ahead =
+          database.change(gateway(), (room, _) => room.reach_step(name.name, step, timing))
+        expect went_ahead == model.reach(name, step)
       }
       :leave(name) => {
-        actual.leave(name.name)
+        database.change(gateway(), (room, _) => room.leave(name.name))
         model.people.retain(it => it.name != name)
       }
       :pass_seconds(seconds) => for _ in 0..seconds {
-        actual.tick()
-        while actual.expire(1, timing) > 0 {}
-        actual.admit(9, two_seats, timing)
-        model.pass_second()
+        run_round(timing, batch)
+        model.pass_second(batch)
       }
       :limit(limit) => {
-        actual.max_sessions = limit
+        database.change(no_caller(), (room, _) => { room.max_sessions = limit })
         model.seats = min(2, limit else 2)
       }
       :drain(is_draining) => {
-        actual.is_draining = is_draining
+        database.change(no_caller(), (room, _) => { room.is_draining = is_draining })
         model.is_draining = is_draining
       }
     }
 
+    actual = database.state()
     expect actual.count(:waiting) == model.people.count(it => it.is_present_in_line())
     for step in Step.all {
       at_step = model.people.count(it => it.is_admitted and (it.step else :identity) == step)
@@ -124,5 +154,5 @@ test "the room agrees with a plain list" (events: List<Event>) {
     }
   }
 
-  for name in Name.all { check_in_both(edit actual, edit model, name) }
+  for name in Name.all { check_in_both(edit model, name) }
 }

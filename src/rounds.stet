@@ -5,6 +5,9 @@ import server/http
 import server/rules
 import ./portal
 import ./room { Timing, database }
+import ./units { Headcount }
+
+type BatchSize = Headcount where it >= 1
 
 // Check-ins wait for each change, so one change edits no more applicants than this.
 const batch_size = 1000
@@ -17,14 +20,14 @@ pub fn run(timing: Timing) {
   }
 }
 
-fn run_round(timing: Timing) {
+pub fn run_round(timing: Timing, batch: BatchSize = batch_size) {
   database.change(rules.no_caller(), (room, _) => room.tick())
   loop {
-    expired = database.change(rules.no_caller(), (room, _) => room.expire(batch_size, timing))
-    if expired < batch_size { break }
+    expired = database.change(rules.no_caller(), (room, _) => room.expire(batch, timing))
+    if expired < batch { break }
   }
 
   // This comes last, so that nobody who has fallen silent is still counted as present.
   pace = portal.current_pace()
-  database.change(rules.no_caller(), (room, _) => room.admit(batch_size, pace, timing))
+  database.change(rules.no_caller(), (room, _) => room.admit(batch, pace, timing))
 }
