@@ -7,3 +7,4 @@ limits src/main.stet
   may read $--config, $BACKUP_SENT
   may edit ($DATA or data)
   nobody may use saved_state.Tx.skip_proof
+  only src/rounds may use src/room.Room.tick

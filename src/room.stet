@@ -46,6 +46,9 @@ pub data Applicant {
   deadline: Int,  // The last second on the room's clock for which this stage is held.
 }
 
+// The timing may have been shortened by a restart, which takes back no time that was promised.
+fn Applicant.hold_until(edit self, deadline: Int) { @deadline = max(@deadline, deadline) }
+
 data ApplicantIndexes {
   line: store.Index<Int>,  // the numbers of those who are waiting and present
   deadline: store.Index<Int>,
@@ -119,6 +122,16 @@ pub fn Room.join(edit self, ticket: Str, timing: Timing, max_tickets: Headcount)
     == ((old self).holder(ticket) is none
       and (@is_draining or (old @applicants).size() >= max_tickets))
   claim if succeeds { @holder(ticket) == result }
+  claim if succeeds {
+    present_until = @clock + 2 * timing.check_in_seconds
+    match (old self).holder(ticket)?.stage {
+      none => result.stage is :waiting and result.deadline == present_until
+      some(:waiting | :away) => result.stage is :waiting and result.deadline >= present_until
+      some(:admitted) => result.stage is :admitted
+      some(:applying(_)) => result.deadline >= @clock + timing.idle_seconds
+    }
+  }
+
   claim @applicants.differs_only_at(old @applicants, ticket)
 
   if @check_in(ticket, timing) is some(known) { return known }
@@ -138,10 +151,11 @@ pub fn Room.check_in(edit self, ticket: Str, timing: Timing) -> Applicant? {
   claim result?.number == (old self).holder(ticket)?.number
   claim if (old self).holder(ticket) is some(was) and result is some(now) {
     match was.stage {
-      :waiting | :away =>
-        now.stage is :waiting and now.deadline == @clock + 2 * timing.check_in_seconds
+      :waiting | :away => now.stage is :waiting
+        and now.deadline == max(was.deadline, @clock + 2 * timing.check_in_seconds)
       :admitted => now == was
-      :applying(_) => now.stage == was.stage and now.deadline == @clock + timing.idle_seconds
+      :applying(_) =>
+        now.stage == was.stage and now.deadline == max(was.deadline, @clock + timing.idle_seconds)
     }
   }
 
@@ -149,10 +163,10 @@ pub fn Room.check_in(edit self, ticket: Str, timing: Timing) -> Applicant? {
   match applicant.stage {
     :waiting | :away => {
       applicant.stage = :waiting
-      applicant.deadline = @clock + timing.presence_seconds()
+      applicant.hold_until(@clock + timing.presence_seconds())
     }
     :admitted => {}  // Otherwise a forgotten tab could hold a session forever without using it.
-    :applying(_) => applicant.deadline = @clock + timing.idle_seconds
+    :applying(_) => applicant.hold_until(@clock + timing.idle_seconds)
   }
 
   @applicants.put(ticket, applicant)
@@ -164,9 +178,11 @@ pub fn Room.check_in(edit self, ticket: Str, timing: Timing) -> Applicant? {
 pub fn Room.reach_step(edit self, ticket: Str, step: Step, timing: Timing) -> Bool {
   claim result == ((old self).holder(ticket)?.stage is some(:admitted | :applying(_)))
   claim if result {
-    @holder(ticket) is some(now)
+    renewed = @clock + timing.idle_seconds
+    (old self).holder(ticket) is some(was)
+      and @holder(ticket) is some(now)
       and now.stage == :applying(step)
-      and now.deadline == @clock + timing.idle_seconds
+      and now.deadline == if was.stage is :admitted { renewed } else { max(was.deadline, renewed) }
   }
 
   claim @applicants.differs_only_at(old @applicants, ticket)
@@ -174,8 +190,11 @@ pub fn Room.reach_step(edit self, ticket: Str, step: Step, timing: Timing) -> Bo
   var applicant = @applicants.get(ticket) else return false
   if not applicant.stage.has_session() { return false }
 
+  // Any time that was left for beginning doesn't carry over.
+  if applicant.stage is :admitted { applicant.deadline = @clock }
+
   applicant.stage = :applying(step)
-  applicant.deadline = @clock + timing.idle_seconds
+  applicant.hold_until(@clock + timing.idle_seconds)
   @applicants.put(ticket, applicant)
   true
 }

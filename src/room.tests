@@ -72,3 +72,47 @@ test "the worker removes nobody before their deadline" {
   ann = ann_at(each(:away, :admitted, :applying(:upload)))
   expect may_change(Applicant { ..ann, deadline: 9 }, none) and not may_change(ann, none)
 }
+
+test "the clock moves only forward, by a second, in a change that touches no applicant" {
+  clock = each(9..=12)
+  expect is_allowed(Room { clock: 10 }, Room { clock }) == (clock is 10 | 11)
+
+  before = Room {}
+  var after = copy before
+  after.clock = each(0, 1)
+  after.last_number = 1
+  after.applicants.put("ann", ann_at(:waiting))
+  expect is_allowed(before, after) == (after.clock == 0)
+}
+
+test "no deadline is brought forward" {
+  ann = Applicant { ..ann_at(each(:waiting, :away, :applying(:form))), deadline: 20 }
+  expect may_change(ann, Applicant { ..ann, deadline: 21 })
+  expect not may_change(ann, Applicant { ..ann, deadline: 19 })
+  expect not may_change(Applicant { ..ann, stage: :waiting }, ann_at(:admitted))
+}
+
+test "only a first step starts a new deadline, which is still to come" {
+  admitted = Applicant { ..ann_at(:admitted), deadline: 20 }
+  begun = Applicant { ..ann_at(:applying(:form)), deadline: 11 }
+  expect may_change(admitted, begun)
+  expect not may_change(admitted, Applicant { ..begun, deadline: 10 })
+  expect not may_change(Applicant { ..admitted, stage: :applying(:identity) }, begun)
+}
+
+test "nobody is marked away before their deadline, or without a grace period" {
+  silent = Applicant { ..ann_at(:waiting), deadline: 9 }
+  away = Applicant { ..ann_at(:away), deadline: 11 }
+  expect may_change(silent, away)
+  expect not may_change(ann_at(:waiting), away) and not may_change(none, away)
+  expect not may_change(silent, ann_at(:away))
+}
+
+test "a shorter timing takes back no time that was promised" {
+  shorter = Timing { check_in_seconds: 1, grace_seconds: 1, idle_seconds: 3 }
+  ann = ann_at(each(:waiting, :applying(:form)))
+  var hall = Room { last_number: 1 }
+  hall.applicants.put("ann", ann)
+  _ = hall.reach_step("ann", :form, shorter)
+  expect hall.check_in("ann", shorter) == ann
+}

@@ -62,6 +62,36 @@ pub Room is saved_state.Stored {
     )
     proved require kept_controls
 
+    kept_clock = tx.keeps_rule(
+      "the clock moves only forward, by a second, in a change that touches no applicant",
+      after.clock == before.clock
+        or after.clock == before.clock + 1
+          and after.applicants.all_changes(before.applicants, (_, _, _) => false),
+    )
+    proved require kept_clock
+
+    kept_deadlines = tx.keeps_rule(
+      "no deadline is brought forward, except that a first step starts a new one",
+      after.applicants.all_changes(before.applicants, (_, was, now) => {
+        earlier = was else return true
+        later = now else return true
+        is_first_step = earlier.stage is :admitted and later.stage is :applying(_)
+        later.deadline >= earlier.deadline or is_first_step and later.deadline > after.clock
+      }),
+    )
+    proved require kept_deadlines
+
+    kept_presence = tx.keeps_rule(
+      "nobody is marked away before their deadline, or without a grace period",
+      after.applicants.all_changes(before.applicants, (_, was, now) => {
+        later = now else return true
+        later.stage is not :away
+          or was is some(earlier)
+            and (earlier.stage is :away or earlier.deadline < before.clock < later.deadline)
+      }),
+    )
+    proved require kept_presence
+
     // This is only guarded, since a proof doesn't know that a signed-in caller has a name.
     tx.guard_rule(
       "the worker removes nobody before their deadline, unless a caller asks it to",
