@@ -12,10 +12,13 @@ import server/saved_state
 import ./operator
 import ./policy { Policy }
 import ./portal { Gauges, Panel }
-import ./room { database }
+import ./room { Room, database }
 import ./rounds
 import ./steps { PerStep }
 import ./tickets
+
+// No other route or job can pass off an eviction as someone's leaving.
+claim never uses Room.leave except [tickets.leave]
 
 // Admits waiting applicants at the pace that the portal can bear.
 data Options is cli.Cli {

@@ -68,6 +68,10 @@ pub type Room {
   applicants: store.Table<Text, Applicant, store.InMemory, ApplicantIndexes> = store.Table(),
   last_number: Int = 0,
 
+  // The number of whoever last asked to leave. The store's rules can't see a request, so this is
+  // how they tell leaving from being thrown out.
+  last_to_leave: Int? = none,
+
   // The seconds for which the room has been working. Unlike the machine's clock, it stands still
   // while the worker is down, when nobody can check in.
   clock: Int = 0,
@@ -199,7 +203,13 @@ pub fn Room.reach_step(edit self, ticket: Str, step: Step, timing: Timing) -> Bo
   true
 }
 
-pub fn Room.leave(edit self, ticket: Str) { @applicants.remove(ticket) }
+pub fn Room.leave(edit self, ticket: Str) {
+  claim @holder(ticket) is none and @applicants.differs_only_at(old @applicants, ticket)
+
+  leaver = @applicants.get(ticket) else return
+  @last_to_leave = leaver.number
+  @applicants.remove(ticket)
+}
 
 // An empty room has nothing to time, so it spares the disk.
 pub fn Room.tick(edit self) {

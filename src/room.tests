@@ -17,8 +17,8 @@ fn may_change(was: Applicant?, now: Applicant?, is_draining: Bool = false) -> Bo
   is_allowed(before, after)
 }
 
-fn is_allowed(before: Room, after: Room) -> Bool {
-  var tx = saved_state.fake_tx("", Moment.epoch())
+fn is_allowed(before: Room, after: Room, caller: Str = "") -> Bool {
+  var tx = saved_state.fake_tx(caller, Moment.epoch())
   saved_state.run_rules(before, after, edit tx)
   tx.broken_rule is none
 }
@@ -71,6 +71,27 @@ test "a new limit or a drain leaves every applicant as they were" {
 test "the worker removes nobody before their deadline" {
   ann = ann_at(each(:away, :admitted, :applying(:upload)))
   expect may_change(Applicant { ..ann, deadline: 9 }, none) and not may_change(ann, none)
+}
+
+test "a call removes only the one who asked to leave, and the worker can't ask for them" {
+  stage = each(Stage.waiting, :away, :admitted, :applying(:form))
+  var before = Room { last_number: 2 }
+  before.applicants.put("ann", ann_at(stage))
+  before.applicants.put("bo", Applicant { ..ann_at(stage), number: 2 })
+  var after = copy before
+  after.leave("ann")
+  expect is_allowed(before, after, "gateway") and not is_allowed(before, after)
+
+  after.applicants.remove("bo")
+  expect not is_allowed(before, after, "gateway")
+
+  var unasked = copy before
+  unasked.applicants.remove("ann")
+  expect not is_allowed(before, unasked, "gateway")
+}
+
+test "someone who falls silent in line isn't removed without a grace period" {
+  expect not may_change(Applicant { ..ann_at(:waiting), deadline: 9 }, none)
 }
 
 test "the clock moves only forward, by a second, in a change that touches no applicant" {

@@ -92,6 +92,17 @@ pub Room is saved_state.Stored {
     )
     proved require kept_presence
 
+    kept_applicants = tx.keeps_rule(
+      "only someone who asked to leave is removed early, or straight from the line",
+      after.applicants.all_changes(before.applicants, (_, was, now) => {
+        removed = was else return true
+        now is not none
+          or after.last_to_leave == removed.number
+          or removed.deadline < before.clock and removed.stage is not :waiting
+      }),
+    )
+    proved require kept_applicants
+
     // This is only guarded, since a proof doesn't know that a signed-in caller has a name.
     tx.guard_rule(
       "the worker removes nobody before their deadline, unless a caller asks it to",

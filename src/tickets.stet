@@ -80,6 +80,8 @@ fn reach_step(caller: SignedIn<Text>, request: Request, ticket: Ticket, step: St
 }
 
 fn leave(caller: SignedIn<Text>, request: Request, ticket: Ticket) -> Response {
+  claim before Room.leave(_, leaver) { leaver == ticket }
+
   database.write(request, caller, (room, _) => {
     room.leave(ticket)
     http.empty(204)
