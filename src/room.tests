@@ -51,6 +51,23 @@ test "a session goes only to someone who is present, and never turns back into a
   expect not may_change(ann_at(:applying(:form)), ann_at(:waiting))
 }
 
+test "nobody is admitted ahead of someone who is present, or beyond the operator's limit" {
+  (stage, max_sessions, may_admit) = each(
+    (Stage.waiting, 9, false),
+    (Stage.away, 1, true),
+    (Stage.away, 0, false),
+    (Stage.applying(:upload), 2, true),
+    (Stage.applying(:upload), 1, false),
+  )
+
+  var before = Room { last_number: 2, max_sessions }
+  before.applicants.put("ann", ann_at(stage))
+  before.applicants.put("bo", Applicant { ..ann_at(:waiting), number: 2 })
+  var after = copy before
+  after.applicants.put("bo", Applicant { ..ann_at(:admitted), number: 2 })
+  expect is_allowed(before, after) == may_admit
+}
+
 test "nobody joins or is admitted during a drain" {
   expect may_change(ann_at(:admitted), ann_at(:applying(:identity)), is_draining: true)
   expect not may_change(none, ann_at(:waiting), is_draining: true)

@@ -13,6 +13,11 @@ spec fn Room.has_distinct_numbers(self) -> Bool {
 
 pub proof fn new_room_has_distinct_numbers() { claim Room {}.has_distinct_numbers() }
 
+fn Room.is_within_limit(self) -> Bool {
+  limit = @max_sessions else return true
+  session_count(@load()) <= limit
+}
+
 pub Room is saved_state.Stored {
   fn rules(before: Room, after: Room, edit tx: Tx) {
     numbers_in_order = after.applicants.all_changes(before.applicants, (_, was, now) => {
@@ -45,6 +50,27 @@ pub Room is saved_state.Stored {
       }),
     )
     proved require kept_sessions
+
+    kept_order = tx.keeps_rule(
+      "nobody is admitted ahead of someone who is present",
+      after.applicants.all_changes(before.applicants, (_, _, now) => {
+        chosen = now else return true
+        if chosen.stage is not :admitted { return true }
+        (_, first) = after.front_of_line() else return true
+        chosen.number <= first.number
+      }),
+    )
+    proved require kept_order
+
+    admits_nobody = after.applicants.all_changes(
+      before.applicants,
+      (_, _, now) => now?.stage is not some(:admitted),
+    )
+    kept_limit = tx.keeps_rule(
+      "nobody is admitted beyond the operator's limit",
+      admits_nobody or after.is_within_limit(),
+    )
+    proved require kept_limit
 
     kept_drain = tx.keeps_rule(
       "nobody joins or is admitted during a drain",
