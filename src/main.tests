@@ -1,5 +1,9 @@
+import json
 import tasks
-import server/scenarios { anonymous, move_clock, power_loss, set_disk_fault, set_peer, start, wait }
+import server/scenarios {
+  anonymous, checkpoint, move_clock, power_loss, read_file, send_sigterm, set_disk_fault, set_peer,
+  start, wait, write_file,
+}
 import ./scenes {
   admitted_among, check_in, gateway, join, leave, olga, open_portal, reach, status, stay,
   with_portal_down, with_worker,
@@ -296,5 +300,115 @@ test "a full line turns away newcomers, but not those who reconnect" {
 
     _ = leave("ann")
     expect join("ed").int_at("number") == 5
+  })
+}
+
+test "the operator's limit outlasts a restart, and so does lifting it" {
+  with_worker(() => {
+    expect olga().put("/limit", `{"max_sessions":1}`).status() == 204
+    if each(true, false) { power_loss() } else { send_sigterm() }
+    start([])
+    for ticket in everyone { _ = join(ticket) }
+    stay(everyone, 20)
+    expect status().int_at("max_sessions") == 1 and admitted_among(everyone) == "ann"
+
+    expect olga().delete("/limit").status() == 204
+    power_loss()
+    start([])
+    stay(everyone, 5)
+    expect status().json_at("max_sessions") == "null" and admitted_among(everyone) == "ann bo"
+  })
+}
+
+test "a restart forgets what the probes have learned, and admits nobody until they answer" {
+  with_worker(() => {
+    wait(61s)
+    expect status().int_at("services.form.limit") == 20
+    send_sigterm()
+    set_peer("upload", :stall)
+    start([])
+    _ = join("ann")
+    wait(3s)
+
+    // That's half of the capacity, and a twentieth more for the first probe.
+    expect status().int_at("services.form.limit") == 11
+    expect status().text_at("line") == "open" and admitted_among(["ann"]) == ""
+  })
+}
+
+test "someone who is applying outlasts a limit of 0, a drain, an outage and downtime, until idle" {
+  with_worker(() => {
+    _ = join("ann")
+    wait(2s)
+    expect reach("ann", "form") == 204
+    expect olga().put("/limit", `{"max_sessions":0}`).status() == 204
+    expect olga().put("/drain", "").status() == 204
+    set_peer("form", :down)
+    power_loss()
+    wait(3h)
+    start([])
+
+    stay([], 895)
+    expect admitted_among(["ann"]) == "ann"
+    stay([], 895)
+    expect status().text_at("line") == "draining"
+    stay([], 10)
+    expect status().text_at("line") == "drained" and reach("ann", "upload") == 409
+  })
+}
+
+test "someone who is away loses no grace while the disk won't take their reconnection" {
+  with_portal_down(() => {
+    for ticket in ["ann", "bo"] { _ = join(ticket) }
+    stay(["bo"], 140)
+    set_disk_fault(each(:full, :error, :slow(20s)))
+    for _ in 0..8 {
+      wait(5s)
+      _ = check_in("ann")
+    }
+
+    set_disk_fault(:ok)
+    start([])
+    expect check_in("ann").int_at("number") == 1
+  })
+}
+
+test "nobody gets in once a drain or a limit of 0 is confirmed, even as they're joining" {
+  (path, body) = each(("/drain", ""), ("/limit", `{"max_sessions":0}`))
+  with_worker(() => {
+    (_, sessions) = simulate(
+      only: [],
+      () => tasks.all(
+        () => tasks.map_index(4, at => {
+          wait(500ms * (at + 1))
+          join(everyone[at])
+        }),
+        () => {
+          wait(1s)
+          expect olga().put(path, body).status() == 204
+          status().int_at("sessions")
+        },
+      ),
+    )
+
+    wait(5s)
+    expect status().int_at("sessions") == sessions
+  })
+}
+
+test "the worker won't start if a session could lapse within the grace period" {
+  with_worker(() => {
+    send_sigterm()
+    config = read_file("config.json") else panic("the scene wrote it")
+    idle_seconds = each(149, 150)
+    timing = json.object().put("idle_seconds", idle_seconds).finish()
+    write_file("config.json", config.replace(`"max_tickets": 4`, `"timing": ` + timing))
+    since = checkpoint()
+    start([])
+    if idle_seconds == 150 {
+      expect join("ann").status() == 200
+    } else {
+      expect since.exit_codes() == [2] and since.was_logged("idle_seconds must cover")
+    }
   })
 }
