@@ -1,12 +1,12 @@
 import json
 import tasks
 import server/scenarios {
-  anonymous, checkpoint, move_clock, power_loss, read_file, send_sigterm, set_disk_fault, set_peer,
-  start, wait, write_file,
+  anonymous, checkpoint, move_clock, power_loss, send_sigterm, set_disk_fault, set_peer, start,
+  wait,
 }
 import ./scenes {
-  admitted_among, check_in, gateway, join, leave, olga, open_portal, reach, status, stay,
-  with_portal_down, with_worker,
+  admitted_among, check_in, gateway, join, leave, olga, open_portal, reach, restart_with_setting,
+  status, stay, with_portal_down, with_worker,
 }
 
 with scenarios
@@ -115,7 +115,7 @@ test "a service's limit follows its response times" {
 
 test "a service that fails bears nobody, and the others are still watched" {
   with_worker(() => {
-    set_peer("identity", each(:down, :stall, :drop, :status(503)))
+    set_peer("identity", each(:down, :stall, :drop, :status(503), :status(429), :slow(2100ms)))
     wait(51s)
     expect status().int_at("services.identity.limit") == 0
     expect status().int_at("services.form.limit") == 20
@@ -398,17 +398,49 @@ test "nobody gets in once a drain or a limit of 0 is confirmed, even as they're 
 
 test "the worker won't start if a session could lapse within the grace period" {
   with_worker(() => {
-    send_sigterm()
-    config = read_file("config.json") else panic("the scene wrote it")
     idle_seconds = each(149, 150)
     timing = json.object().put("idle_seconds", idle_seconds).finish()
-    write_file("config.json", config.replace(`"max_tickets": 4`, `"timing": ` + timing))
     since = checkpoint()
-    start([])
+    restart_with_setting(`"max_tickets": 4`, `"timing": ` + timing)
     if idle_seconds == 150 {
       expect join("ann").status() == 200
     } else {
-      expect since.exit_codes() == [2] and since.was_logged("idle_seconds must cover")
+      expect since.exit_codes() == [0, 2] and since.was_logged("idle_seconds must cover")
     }
+  })
+}
+
+test "each service is judged by its own target" {
+  with_worker(() => {
+    restart_with_setting(`600, "target_ms": 500`, `600, "target_ms": 1500`)
+    services = ["identity", "form", "upload"]
+    for name in services { set_peer(name, :slow(1s)) }
+    wait(60s)
+    expect services.map(name => status().int_at("services.{name}.limit")) == [1, 1, 2]
+  })
+}
+
+test "an overload lowers the ceiling only of the service that had applicants" {
+  with_worker(() => {
+    _ = join("ann")
+    wait(2s)
+    expect reach("ann", "form") == 204
+    services = ["identity", "form"]
+    for name in services { set_peer(name, :slow(1s)) }
+    wait(45s)
+    for name in services { set_peer(name, :ok) }
+    wait(120s)
+    expect services.map(name => status().int_at("services.{name}.limit")) == [20, 10]
+  })
+}
+
+test "a repeated call can't vouch for a session that has since ended" {
+  with_worker(() => {
+    _ = join("Ann")
+    wait(2s)
+    retrier = gateway().with_header("idempotency-key", "first-step")
+    expect retrier.post("/tickets/Ann/steps/form", "").status() == 204
+    _ = leave("Ann")
+    expect retrier.post("/tickets/Ann/steps/form", "").status() == 409
   })
 }

@@ -1,5 +1,7 @@
 // Helpers that run the real main on a simulated network, disk and clock.
-import server/scenarios { Reply, TestClient, as_user, peer_address, set_peer, wait }
+import server/scenarios {
+  Reply, TestClient, as_user, peer_address, send_sigterm, set_peer, start, wait, write_file,
+}
 import ./main
 
 const gateway_token = "gateway-token-0123456789"
@@ -71,4 +73,11 @@ pub fn reach(ticket: Str, step: Str) -> Int {
 // Checks these tickets in, and returns the ones that have sessions, as in "ann bo".
 pub fn admitted_among(tickets: [Str]) -> Text {
   tickets.filter(ticket => check_in(ticket).text_at("state") == "admitted").join(" ")
+}
+
+// Restarts the worker with one part of its config file replaced.
+pub fn restart_with_setting(usual: Str, replacement: Str) {
+  send_sigterm()
+  write_file("config.json", small_portal.replace(usual, replacement))
+  start([])
 }
