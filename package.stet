@@ -8,3 +8,4 @@ limits src/main.stet
   may edit ($DATA or data)
   nobody may use saved_state.Tx.skip_proof
   only src/rounds may use src/room.Room.tick
+  only src/rounds may use src/room.Room.admit

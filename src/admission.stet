@@ -42,6 +42,8 @@ fn Room.start_session(edit self, ticket: Str, applicant: Applicant, timing: Timi
   // They may have just lost their connection, so the session outlasts their grace period.
   deadline = applicant.deadline + timing.grace_seconds + timing.start_seconds
   @applicants.put(ticket, Applicant { ..applicant, stage: :admitted, deadline })
+
+  // Only this ticket has changed its stage.
   prove every stage: Stage {
     @holders(stage).without(ticket).size() == (old self).holders(stage).without(ticket).size()
   } by {
@@ -54,6 +56,7 @@ proof fn same_size(these: SpecMap<Text, Applicant>, those: SpecMap<Text, Applica
 
   claim these.size() == those.size()
 
+  // Each one's tickets fit among the other's.
   pigeonhole(these.keys(), ticket => ticket, those.keys())
   pigeonhole(those.keys(), ticket => ticket, these.keys())
 }

@@ -187,6 +187,8 @@ pub fn Room.reach_step(edit self, ticket: Str, step: Step, timing: Timing) -> Bo
       and @holder(ticket) is some(now)
       and now.stage == :applying(step)
       and now.deadline == if was.stage is :admitted { renewed } else { max(was.deadline, renewed) }
+  } else {
+    identical(self, old self)
   }
 
   claim @applicants.differs_only_at(old @applicants, ticket)
