@@ -55,20 +55,35 @@ On four cores it answered 15,000 to 25,000 calls a second, and held a million ti
 
 - **Each service has a limit** (src/gauge.stet). A slow or failed probe cuts it by a quarter, and a good one adds 5% of the capacity. Six bad probes in a row also lower its ceiling toward the load at which the trouble began, and that recovers over an hour or two of use. While a service's last probe has failed, nobody is admitted.
 - **Each service has a forecast** (src/pace.stet). If 300 people are on a 10-minute form, 30 a minute will reach a 2-minute upload, which should then expect 60 at once.
-- **Once a second** (src/rounds.stet), the room (src/room.stet) admits as many from the front as keep every forecast within its limit.
+- **Once a second** (src/rounds.stet), the room (src/admission.stet) admits as many from the front as keep every forecast within its limit.
 
 ## What's proved
 
-These take the store and its indexes on trust.
+These take the store and its indexes on trust. Times are on the room's clock, which counts rounds.
 
-- A newcomer gets the next number, and it never changes while they hold a place or a session. A ticket has one row, so it can't hold two.
-- Admission never passes over someone who is marked present and has an earlier number.
-- A check-in restores a place that's still held, and renews a session that has begun. Expiry touches nobody before their deadline, and gives someone who was waiting the whole grace period.
-- Admission removes nobody, whatever the limits, and setting a limit or a drain changes no applicant. A session never turns back into a place.
-- Nobody joins or is admitted during a drain, and anyone with a session can still move between steps.
-- The number of openings passes the capacity check, and one more wouldn't, unless nobody more is wanted. It's zero if a service is already over its limit, and never zero for an empty portal that works.
-- A good probe raises a service's limit unless it's at its ceiling, and a bad one lowers it, but not below one.
+**Of every saved change,** whichever route or job makes it (src/room_rules.stet):
 
-**Checked at run time:** no change removes someone before their deadline unless a caller made it.
+- A newcomer gets the next number, nobody shares it, and it never changes while they hold a place or a session. A ticket has one row, so it can't hold two.
+- Only someone who is marked present is admitted, never ahead of another who is and has an earlier number, and never beyond the operator's limit. A session never turns back into a place.
+- Nobody joins or is admitted during a drain. Setting a limit or a drain changes nobody's place or session.
+- The clock only moves forward, by a second at a time. No deadline is brought forward, except that a session's first step starts a new one.
+- Nobody is marked away or removed before their deadline, or removed straight from the line without being away first. The one exception is the ticket that a `DELETE` names.
 
-**Only tested:** the forecast and the capacity check that uses it, counting the load, filling exactly the openings, the operator's limit, the ceiling, estimates, that overdue places and sessions do expire, the room's clock, probes, sign-in, the replies and recovery from crashes. The tests include a plain model of the room, a simulated opening day, and the whole worker under disk and network faults.
+**Of each action:**
+
+- A check-in restores a place that's still held, and renews a session that has begun. A join is refused only to a newcomer, and only if the line is closed or full. Anyone with a session can move between steps, even during a drain. Leaving removes that ticket. None of these touches another ticket.
+- Expiry marks someone who was waiting as away, with the whole grace period to come, and removes anyone else who is overdue. Unless it fills its batch, it leaves nobody overdue. A tick adds a second unless the room is empty.
+- If admission lets anyone in, then every service's limit covers its forecast for all of the sessions, old and new. It only leaves someone waiting during a drain, after a full batch, or if one more would break a service's limit or the operator's.
+- A service's forecast is the fewest seats that hold those who are there and keep up with each earlier step, or else hold everyone who could still arrive. There are no openings if a service is already over its limit, and always some for an empty portal that works.
+- A good probe raises a service's limit unless it's at its ceiling, and a bad one lowers it, but not below one. After a failed one, it counts as zero.
+
+**Checked at run time:** no change removes someone before their deadline unless a signed-in caller made it. A config whose sessions could lapse within the grace period is refused at startup.
+
+**Only tested:**
+
+- The round: that it comes once a second, stands still during downtime, expires every batch before it admits, and uses the latest limits. So it's only tested that "marked present" means recently heard from, in real time.
+- That the forecast resembles what a crowd really does. It assumes a steady flow at the configured `step_seconds`, and is tried on a simulated opening day.
+- That the routes pass on the right ticket, step and settings, and their replies, including `ahead` and the estimates.
+- The probes, the ceiling, sign-in, and that places, sessions, the operator's limit and a drain survive a crash.
+
+The tests include a plain model that's compared with the real store and rounds, thousands of applicants dropped at once, and the whole worker under disk and network faults.
