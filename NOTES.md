@@ -14,7 +14,7 @@
 
 ## Other rules that a user would notice
 - Deadlines count the worker's one-second rounds, so they stretch while it's down, overloaded or unable to save, and changing the machine's clock doesn't move them.
-- A restart with shorter timings brings no deadline forward, even for those who then check in. Only a first step can, since it replaces the time left for beginning with `idle_seconds`.
+- A restart with shorter timings brings no deadline forward, even for those who then check in. Returning from being away, or taking a first step, starts a new deadline by the current timings.
 - A ticket that has left or lapsed may join again, at the back.
 - Check-ins don't extend a session that hasn't begun. Until it lapses it counts as load on the identity service, so many no-shows slow the line.
 - Steps may come in any order, and a session has no greatest length.

@@ -66,7 +66,7 @@ These take the store and its indexes on trust. Times are on the room's clock, wh
 - A newcomer gets the next number, nobody shares it, and it never changes while they hold a place or a session. A ticket has one row, so it can't hold two.
 - Only someone who is marked present is admitted, never ahead of another who is and has an earlier number, and never beyond the operator's limit. A session never turns back into a place.
 - Nobody joins or is admitted during a drain. Setting a limit or a drain changes nobody's place or session.
-- The clock only moves forward, by a second at a time. No deadline is brought forward, except that a session's first step starts a new one.
+- The clock only moves forward, by a second at a time. No deadline is brought forward, except that returning from being away, or a session's first step, starts a new one.
 - Nobody is marked away or removed before their deadline, or removed straight from the line without being away first. The one exception is the ticket that a `DELETE` names.
 
 **Of each action:**

@@ -115,7 +115,7 @@ fn check_in_both(edit model: Model, name: Name) {
     == model.people[..at].count(it => it.is_present_in_line())
 }
 
-test "the room agrees with a plain list" (events: List<Event>, batch: SmallBatch) {
+fn compare(events: [Event], batch: SmallBatch) {
   warm_up(services)
   var model = Model {}
   for event in events {
@@ -148,6 +148,8 @@ test "the room agrees with a plain list" (events: List<Event>, batch: SmallBatch
 
     actual = database.state()
     expect actual.count(:waiting) == model.people.count(it => it.is_present_in_line())
+    in_line = model.people.count(it => not it.is_admitted)
+    expect actual.count(:waiting) + actual.count(:away) == in_line
     for step in Step.all {
       at_step = model.people.count(it => it.is_admitted and (it.step else :identity) == step)
       expect actual.load().at(step) == at_step
@@ -155,4 +157,36 @@ test "the room agrees with a plain list" (events: List<Event>, batch: SmallBatch
   }
 
   for name in Name.all { check_in_both(edit model, name) }
+}
+
+test "the room agrees with a plain list" (events: List<Event>, batch: SmallBatch) {
+  compare(events, batch)
+}
+
+test "someone who returns early in their grace period is present only for the usual time" {
+  compare(
+    [
+      :join(:cy),
+      :everyone_joins,
+      :leave(:di),
+      :pass_seconds(3),
+      :leave(:cy),
+      :everyone_joins,
+      :pass_seconds(3),
+      :pass_seconds(2),
+      :pass_seconds(1),
+      :pass_seconds(2),
+    ],
+    batch: 1,
+  )
+}
+
+// Generated events seldom hit an exact second, so this tries them all.
+test "every deadline falls on the model's second, whenever they were last heard from" {
+  var events: List<Event> = [:limit(each(0, 1)), :join(:ann)]
+  if each(false, true) { events.append([:pass_seconds(1), :reach(:ann, :identity)]) }
+  events.grow_by(each(0..=8), :pass_seconds(1))
+  events.push(each(Event.check_in(:ann), :reach(:ann, :form), :limit(none)))
+  events.grow_by(9, :pass_seconds(1))
+  compare(events, batch: 1)
 }

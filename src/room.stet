@@ -155,8 +155,9 @@ pub fn Room.check_in(edit self, ticket: Str, timing: Timing) -> Applicant? {
   claim result?.number == (old self).holder(ticket)?.number
   claim if (old self).holder(ticket) is some(was) and result is some(now) {
     match was.stage {
-      :waiting | :away => now.stage is :waiting
+      :waiting => now.stage is :waiting
         and now.deadline == max(was.deadline, @clock + 2 * timing.check_in_seconds)
+      :away => now.stage is :waiting and now.deadline == @clock + 2 * timing.check_in_seconds
       :admitted => now == was
       :applying(_) =>
         now.stage == was.stage and now.deadline == max(was.deadline, @clock + timing.idle_seconds)
@@ -165,9 +166,11 @@ pub fn Room.check_in(edit self, ticket: Str, timing: Timing) -> Applicant? {
 
   var applicant = try @applicants.get(ticket)
   match applicant.stage {
-    :waiting | :away => {
+    :waiting => applicant.hold_until(@clock + timing.presence_seconds())
+    :away => {
+      // What was left of the grace period isn't time for which they count as present.
       applicant.stage = :waiting
-      applicant.hold_until(@clock + timing.presence_seconds())
+      applicant.deadline = @clock + timing.presence_seconds()
     }
     :admitted => {}  // Otherwise a forgotten tab could hold a session forever without using it.
     :applying(_) => applicant.hold_until(@clock + timing.idle_seconds)

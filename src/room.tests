@@ -130,12 +130,13 @@ test "no deadline is brought forward" {
   expect not may_change(Applicant { ..ann, stage: :waiting }, ann_at(:admitted))
 }
 
-test "only a first step starts a new deadline, which is still to come" {
-  admitted = Applicant { ..ann_at(:admitted), deadline: 20 }
-  begun = Applicant { ..ann_at(:applying(:form)), deadline: 11 }
-  expect may_change(admitted, begun)
-  expect not may_change(admitted, Applicant { ..begun, deadline: 10 })
-  expect not may_change(Applicant { ..admitted, stage: :applying(:identity) }, begun)
+test "only a return or a first step starts a new deadline, which is still to come" {
+  (from, to) = each((Stage.away, Stage.waiting), (Stage.admitted, Stage.applying(:form)))
+  was = Applicant { ..ann_at(from), deadline: 20 }
+  now = Applicant { ..ann_at(to), deadline: 11 }
+  expect may_change(was, now)
+  expect not may_change(was, Applicant { ..now, deadline: 10 })
+  expect not may_change(Applicant { ..was, stage: :applying(:identity) }, now)
 }
 
 test "nobody is marked away before their deadline, or without a grace period" {

@@ -97,12 +97,12 @@ pub Room is saved_state.Stored {
     proved require kept_clock
 
     kept_deadlines = tx.keeps_rule(
-      "no deadline is brought forward, except that a first step starts a new one",
+      "no deadline is brought forward, except that a return or a first step starts a new one",
       after.applicants.all_changes(before.applicants, (_, was, now) => {
         earlier = was else return true
         later = now else return true
-        is_first_step = earlier.stage is :admitted and later.stage is :applying(_)
-        later.deadline >= earlier.deadline or is_first_step and later.deadline > after.clock
+        starts_anew = (earlier.stage, later.stage) is (:away, :waiting) | (:admitted, :applying(_))
+        later.deadline >= earlier.deadline or starts_anew and later.deadline > after.clock
       }),
     )
     proved require kept_deadlines
