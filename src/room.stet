@@ -120,6 +120,18 @@ pub fn Room.count_ahead(self, applicant: Applicant) -> Size {
   @applicants.all_by(it => it.line).before(applicant.number).count()
 }
 
+// What a check-in at `clock` makes of someone who is already here.
+spec fn Applicant.is_renewal_of(self, was: Applicant, clock: Int, timing: Timing) -> Bool {
+  present_until = clock + 2 * timing.check_in_seconds
+  match was.stage {
+    :waiting => @stage is :waiting and @deadline == max(was.deadline, present_until)
+    :away => @stage is :waiting and @deadline == present_until
+    :admitted => self == was
+    :applying(_) =>
+      @stage == was.stage and @deadline == max(was.deadline, clock + timing.idle_seconds)
+  }
+}
+
 // Puts a new ticket at the back of the line. For one that's already here, it's just a check-in.
 pub fn Room.join(edit self, ticket: Str, timing: Timing, max_tickets: Headcount) -> Applicant {
   claim fails
@@ -127,12 +139,9 @@ pub fn Room.join(edit self, ticket: Str, timing: Timing, max_tickets: Headcount)
       and (@is_draining or (old @applicants).size() >= max_tickets))
   claim if succeeds { @holder(ticket) == result }
   claim if succeeds {
-    present_until = @clock + 2 * timing.check_in_seconds
-    match (old self).holder(ticket)?.stage {
-      none => result.stage is :waiting and result.deadline == present_until
-      some(:waiting | :away) => result.stage is :waiting and result.deadline >= present_until
-      some(:admitted) => result.stage is :admitted
-      some(:applying(_)) => result.deadline >= @clock + timing.idle_seconds
+    match (old self).holder(ticket) {
+      none => result.stage is :waiting and result.deadline == @clock + 2 * timing.check_in_seconds
+      some(was) => result.is_renewal_of(was, @clock, timing)
     }
   }
 
@@ -154,14 +163,7 @@ pub fn Room.check_in(edit self, ticket: Str, timing: Timing) -> Applicant? {
   claim result == @holder(ticket) and @applicants.differs_only_at(old @applicants, ticket)
   claim result?.number == (old self).holder(ticket)?.number
   claim if (old self).holder(ticket) is some(was) and result is some(now) {
-    match was.stage {
-      :waiting => now.stage is :waiting
-        and now.deadline == max(was.deadline, @clock + 2 * timing.check_in_seconds)
-      :away => now.stage is :waiting and now.deadline == @clock + 2 * timing.check_in_seconds
-      :admitted => now == was
-      :applying(_) =>
-        now.stage == was.stage and now.deadline == max(was.deadline, @clock + timing.idle_seconds)
-    }
+    now.is_renewal_of(was, @clock, timing)
   }
 
   var applicant = try @applicants.get(ticket)
