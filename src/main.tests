@@ -177,6 +177,16 @@ test "a session that's never used goes to the next in line, even if its tab chec
   })
 }
 
+test "a brief disconnection is forgiven just after learning of a session, too" {
+  with_worker(() => {
+    _ = join("ann")
+    wait(110s)
+    expect admitted_among(["ann"]) == "ann"
+    wait(110s)
+    expect check_in("ann").status() == 200 and reach("ann", "identity") == 204
+  })
+}
+
 test "a failing portal stops admissions, and throws nobody out" {
   with_worker(() => {
     _ = join("ann")
