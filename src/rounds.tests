@@ -1,6 +1,6 @@
 // Sends more than one batch of applicants through the real round.
 import settings
-import system { FakeDisk }
+import system { FakeDisk, FakeEnv }
 import server/saved_state
 import ./gauge { Service }
 import ./panels { warm_up }
@@ -12,6 +12,7 @@ import ./steps { per_step }
 const timing = Timing { check_in_seconds: 1, grace_seconds: 3, start_seconds: 2, idle_seconds: 6 }
 const services = per_step(_ => Service { capacity: 10_000, step_seconds: 60, target_ms: 500 })
 
+with Env = FakeEnv {}
 with Fs, Disk, FileInfo, FileControl = FakeDisk.new()
 with saved_state.Store = database.open_in("data")
 with settings.Given = settings.give(Policy { services }), Gauges = Panel(services)
@@ -71,4 +72,27 @@ test "thousands who reconnect in their last second are admitted in order, 1,000 
 
   pass_seconds(2)
   expect counts() == Counts { admitted: 2500 }
+}
+
+// Two check-ins and the grace period.
+type BriefSilence = Int where 0 <= it <= 5
+type Second = Int where 0 <= it <= 15
+
+// `start_seconds` allows two check-ins before beginning, and a silence may come on each side of
+// them.
+test "brief silences cost nobody their turn, whenever it comes" (
+  silences: [BriefSilence; 3],
+  turn_at: Second,
+) {
+  line_up(1)
+  var second = 0
+  for silence in silences {
+    for _ in 0..silence {
+      if second == turn_at { warm_up(services) }
+      pass_seconds(1)
+      second += 1
+    }
+
+    expect check_in(1)?.number == 1
+  }
 }
