@@ -16,7 +16,7 @@
 - Deadlines count the worker's one-second rounds, so they stretch while it's down, overloaded or unable to save, and changing the machine's clock doesn't move them.
 - A restart with shorter timings brings no deadline forward, even for those who then check in. Returning from being away, or taking a first step, starts a new deadline by the current timings.
 - A ticket that has left or lapsed may join again, at the back.
-- Check-ins don't extend a session that hasn't begun. Until it lapses it counts as load on the identity service, so many no-shows slow the line.
+- A session that hasn't begun counts as load on the identity service, so many no-shows slow the line.
 - Steps may come in any order, and a session has no greatest length.
 - `ahead` counts only those who are present, so it can grow when someone reconnects.
 - An estimate assumes that the portal runs at its ceilings, so it errs on the short side, and by more while a service is slow. It's null during a drain, an outage or a limit of 0.

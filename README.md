@@ -45,7 +45,7 @@ It's read at startup, and config.json is an example.
 | `services.S.target_ms` | required | A slower probe means that it's struggling. After four times this, the probe has failed |
 | `timing.check_in_seconds` | 15 | Someone who's silent for two of these is *away*, and others may pass them |
 | `timing.grace_seconds` | 120 | How long they can be away and keep their place |
-| `timing.start_seconds` | 60 | An unused session lasts this much longer than the place would have |
+| `timing.start_seconds` | 60 | An unused session lasts this much longer than the place would have. As many check-ins as it takes to fill this time (4 by default) renew it as they would a place, and later ones don't |
 | `timing.idle_seconds` | 900 | How long a session that has begun lasts with no check-in or step |
 | `max_tickets` | 200,000 | How many places and sessions there may be |
 
@@ -71,7 +71,7 @@ These take the store and its indexes on trust. Times are on the room's clock, wh
 
 **Of each action:**
 
-- A check-in restores a place that's still held, and renews a session that has begun. A join is refused only to a newcomer, and only if the line is closed or full. Anyone with a session can move between steps, even during a drain. Leaving removes that ticket. None of these touches another ticket.
+- A check-in restores a place that's still held, and renews a session, though an unused one only as often as `start_seconds` allows. Joining again does the same. A join is refused only to a newcomer, and only if the line is closed or full. Anyone with a session can move between steps, even during a drain. Leaving removes that ticket. None of these touches another ticket.
 - Expiry marks someone who was waiting as away, with the whole grace period to come, and removes anyone else who is overdue. Unless it fills its batch, it leaves nobody overdue. A tick adds a second unless the room is empty.
 - If admission lets anyone in, then every service's limit covers its forecast for all of the sessions, old and new. It only leaves someone waiting during a drain, after a full batch, or if one more would break a service's limit or the operator's.
 - A service's forecast is the fewest seats that hold those who are there and keep up with each earlier step, or else hold everyone who could still arrive. There are no openings if a service is already over its limit, and always some for an empty portal that works.

@@ -35,13 +35,14 @@ fn Room.start_session(edit self, ticket: Str, applicant: Applicant, timing: Timi
   claim @holder(ticket) is some(now)
     and now.stage is :admitted
     and now.number == applicant.number
+    and now.reminders == 0
     and now.deadline == applicant.deadline + timing.grace_seconds + timing.start_seconds
   claim @applicants.differs_only_at(old @applicants, ticket)
   claim @has_more_sessions(old self, 1)
 
   // They may have just lost their connection, so the session outlasts their grace period.
   deadline = applicant.deadline + timing.grace_seconds + timing.start_seconds
-  @applicants.put(ticket, Applicant { ..applicant, stage: :admitted, deadline })
+  @applicants.put(ticket, Applicant { ..applicant, stage: :admitted, deadline, reminders: 0 })
 
   // Only this ticket has changed its stage.
   prove every stage: Stage {
@@ -76,6 +77,7 @@ spec fn Room.has_only_admitted_since(self, before: Room, timing: Timing) -> Bool
         and @holder(ticket) is some(now)
         and now.stage is :admitted
         and now.number == was.number
+        and now.reminders == 0
         and now.deadline == was.deadline + timing.grace_seconds + timing.start_seconds
   }
 }

@@ -181,6 +181,13 @@ test "a brief disconnection is forgiven just after learning of a session, too" {
   with_worker(() => {
     _ = join("ann")
     wait(110s)
+
+    // Keeping a session isn't a new admission, so the operator's controls don't stop it.
+    if each(false, true) {
+      expect olga().put("/limit", `{"max_sessions":0}`).status() == 204
+      expect olga().put("/drain", "").status() == 204
+    }
+
     expect admitted_among(["ann"]) == "ann"
     wait(110s)
     expect check_in("ann").status() == 200 and reach("ann", "identity") == 204

@@ -45,7 +45,13 @@ type Event =
   | limit(Few?)
   | drain(Bool)
 
-data Person { name: Name, silent_for: Int = 0, is_admitted: Bool = false, step: Step? = none }
+data Person {
+  name: Name,
+  silent_for: Int = 0,
+  is_admitted: Bool = false,
+  times_told: Int = 0,
+  step: Step? = none,
+}
 
 fn Person.is_present_in_line(self) -> Bool { not @is_admitted and @silent_for <= 2 }
 
@@ -59,7 +65,14 @@ data Model { people: List<Person> = [], seats: Int = 2, is_draining: Bool = fals
 
 fn Model.hear_from(edit self, name: Name) -> Bool {
   edit person = @people.first_where(it => it.name == name) else return false
-  if not person.is_admitted or person.step is not none { person.silent_for = 0 }
+  if not person.is_admitted or person.step is not none {
+    person.silent_for = 0
+  } else {
+    // The first two give back all but the two seconds for beginning.
+    person.times_told += 1
+    if person.times_told <= 2 { person.silent_for = min(person.silent_for, 2) }
+  }
+
   true
 }
 

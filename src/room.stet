@@ -23,6 +23,10 @@ pub data Timing is Json {
 // One late check-in doesn't make anyone absent.
 fn Timing.presence_seconds(self) -> Int { 2 * @check_in_seconds }
 
+// How many check-ins renew a session that hasn't begun. They stand for `start_seconds` of being
+// connected. With no such limit, a forgotten tab could hold a session forever without using it.
+fn Timing.max_reminders(self) -> Int { @start_seconds.ceil_div(@check_in_seconds) }
+
 pub type Stage =
   | waiting   // in line, and checking in
   | away      // in line, but silent, so others may pass
@@ -43,7 +47,8 @@ pub fn Stage.has_session(self) -> Bool { self is :admitted | :applying(_) }
 pub data Applicant {
   number: Int,  // Numbers are given out in order of arrival.
   stage: Stage,
-  deadline: Int,  // The last second on the room's clock for which this stage is held.
+  deadline: Int,       // The last second on the room's clock for which this stage is held.
+  reminders: Int = 0,  // The check-ins that renewed their session before they began.
 }
 
 // The timing may have been shortened by a restart, which takes back no time that was promised.
@@ -126,7 +131,13 @@ spec fn Applicant.is_renewal_of(self, was: Applicant, clock: Int, timing: Timing
   match was.stage {
     :waiting => @stage is :waiting and @deadline == max(was.deadline, present_until)
     :away => @stage is :waiting and @deadline == present_until
-    :admitted => self == was
+    :admitted => if was.reminders * timing.check_in_seconds < timing.start_seconds {
+      @stage is :admitted
+        and @deadline == max(was.deadline, present_until + timing.grace_seconds)
+        and @reminders == was.reminders + 1
+    } else {
+      self == was
+    }
     :applying(_) =>
       @stage == was.stage and @deadline == max(was.deadline, clock + timing.idle_seconds)
   }
@@ -174,7 +185,10 @@ pub fn Room.check_in(edit self, ticket: Str, timing: Timing) -> Applicant? {
       applicant.stage = :waiting
       applicant.deadline = @clock + timing.presence_seconds()
     }
-    :admitted => {}  // Otherwise a forgotten tab could hold a session forever without using it.
+    :admitted => if applicant.reminders < timing.max_reminders() {
+      applicant.reminders += 1
+      applicant.hold_until(@clock + timing.presence_seconds() + timing.grace_seconds)
+    }
     :applying(_) => applicant.hold_until(@clock + timing.idle_seconds)
   }
 

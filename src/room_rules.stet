@@ -18,6 +18,10 @@ fn Room.is_within_limit(self) -> Bool {
   session_count(@load()) <= limit
 }
 
+fn is_admission(was: Applicant?, now: Applicant?) -> Bool {
+  now?.stage is some(:admitted) and was?.stage is not some(:admitted)
+}
+
 pub Room is saved_state.Stored {
   fn rules(before: Room, after: Room, edit tx: Tx) {
     numbers_in_order = after.applicants.all_changes(before.applicants, (_, was, now) => {
@@ -42,7 +46,7 @@ pub Room is saved_state.Stored {
       "a session goes only to someone who is present, and never turns back into a place",
       after.applicants.all_changes(before.applicants, (_, was, now) => {
         match (was?.stage, now?.stage) {
-          (_, some(:admitted)) => was?.stage is some(:waiting)
+          (_, some(:admitted)) => was?.stage is some(:waiting | :admitted)
           (some(:admitted | :applying(_)), some(:waiting | :away)) => false
           (none | some(:waiting | :away), some(:applying(_))) => false
           else => true
@@ -53,19 +57,17 @@ pub Room is saved_state.Stored {
 
     kept_order = tx.keeps_rule(
       "nobody is admitted ahead of someone who is present",
-      after.applicants.all_changes(before.applicants, (_, _, now) => {
+      after.applicants.all_changes(before.applicants, (_, was, now) => {
         chosen = now else return true
-        if chosen.stage is not :admitted { return true }
+        if not is_admission(was, now) { return true }
         (_, first) = after.front_of_line() else return true
         chosen.number <= first.number
       }),
     )
     proved require kept_order
 
-    admits_nobody = after.applicants.all_changes(
-      before.applicants,
-      (_, _, now) => now?.stage is not some(:admitted),
-    )
+    admits_nobody =
+      after.applicants.all_changes(before.applicants, (_, was, now) => not is_admission(was, now))
     kept_limit = tx.keeps_rule(
       "nobody is admitted beyond the operator's limit",
       admits_nobody or after.is_within_limit(),
@@ -75,7 +77,7 @@ pub Room is saved_state.Stored {
     kept_drain = tx.keeps_rule(
       "nobody joins or is admitted during a drain",
       not before.is_draining or after.applicants.all_changes(before.applicants, (_, was, now) => {
-        was is not none and now?.stage is not some(:admitted)
+        was is not none and not is_admission(was, now)
       }),
     )
     proved require kept_drain
