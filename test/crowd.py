@@ -1,57 +1,15 @@
 #!/usr/bin/env python3
 """Runs the built worker with real sockets, a real disk and a crowd, whose size CROWD can set."""
-import http.client
-import http.server
 import json
 import os
-import subprocess
-import threading
 import time
 from concurrent.futures import ThreadPoolExecutor
+
+from harness import GATEWAY, OPERATOR, Client, start_portal, start_worker
 
 CROWD = int(os.environ.get("CROWD", 10_000))
 SEATS = 50
 CONNECTIONS = 50
-PORT = int(os.environ["PORT"])
-GATEWAY = "gateway-token-0123456789"
-OPERATOR = "operator-token-0123456789"
-
-
-class HealthyService(http.server.BaseHTTPRequestHandler):
-    def do_GET(self):
-        self.send_response(204)
-        self.end_headers()
-
-    def log_message(self, *_):
-        pass
-
-
-class Client:
-    def __init__(self, token):
-        self.headers = {"authorization": f"Bearer {token}"}
-        self.connection = http.client.HTTPConnection("127.0.0.1", PORT, timeout=60)
-
-    def call(self, method, path, status=200):
-        self.connection.request(method, path, headers=self.headers)
-        response = self.connection.getresponse()
-        body = response.read()
-        assert response.status == status, (method, path, response.status, body)
-        return json.loads(body) if body else None
-
-
-def start_worker(service_url):
-    environment = dict(
-        os.environ,
-        GATEWAY_TOKENS=f"gateway:{GATEWAY}",
-        OPERATOR_TOKENS=f"olga:{OPERATOR}",
-        IDENTITY_URL=service_url,
-        FORM_URL=service_url,
-        UPLOAD_URL=service_url,
-    )
-    command = [os.environ["PROGRAM"], "--config", "config.json"]
-    worker = subprocess.Popen(command, env=environment, stdout=subprocess.PIPE)
-    assert worker.stdout.readline().startswith(b"ready")
-    return worker
 
 
 def call_for_everyone(method, suffix):
@@ -80,9 +38,7 @@ def admitted_numbers(replies):
 
 
 def main():
-    portal = http.server.ThreadingHTTPServer(("127.0.0.1", 0), HealthyService)
-    threading.Thread(target=portal.serve_forever, daemon=True).start()
-    service_url = f"http://127.0.0.1:{portal.server_port}/health"
+    service_url = start_portal()
 
     # The check-in interval is long so that nobody is away, however slow this machine is.
     service = {"capacity": SEATS, "step_seconds": 60, "target_ms": 10_000}
