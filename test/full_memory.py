@@ -28,6 +28,7 @@ def join_until_refused():
             ticket = secrets.token_hex(128)
             status, reply = gateway.send("PUT", f"/tickets/{ticket}")
             if status != 200:
+                assert (status, reply["error"]) == (409, "line_full"), (status, reply)
                 return joined
             joined.append((ticket, reply["number"]))
 
@@ -35,14 +36,17 @@ def join_until_refused():
         return dict(pair for share in pool.map(join_some, range(CONNECTIONS)) for pair in share)
 
 
-def expect_same_numbers(numbers, method, suffix):
+def call_for_each(tickets, method, suffix="", status=200):
+    """Returns each ticket's reply."""
+
     def call_for_share(first):
         gateway = Client(GATEWAY)
-        for ticket in list(numbers)[first::CONNECTIONS]:
-            assert gateway.call(method, f"/tickets/{ticket}{suffix}")["number"] == numbers[ticket]
+        share = list(tickets)[first::CONNECTIONS]
+        return [(it, gateway.call(method, f"/tickets/{it}{suffix}", status)) for it in share]
 
     with ThreadPoolExecutor(CONNECTIONS) as pool:
-        list(pool.map(call_for_share, range(CONNECTIONS)))
+        shares = pool.map(call_for_share, range(CONNECTIONS))
+        return dict(pair for share in shares for pair in share)
 
 
 def wait_until_all_are_away():
@@ -54,12 +58,33 @@ def wait_until_all_are_away():
 
 
 def main():
-    worker = start_small_worker(start_portal(), check_in_seconds=1)
+    service_url = start_portal()
+    worker = start_small_worker(service_url, check_in_seconds=1)
     try:
-        numbers = join_until_refused()
-        wait_until_all_are_away()
-        join_until_refused()
-        expect_same_numbers(numbers, "POST", "/check-in")
+        # Those who are away take less memory, so the worst case is to fill it with them.
+        numbers = {}
+        for _ in range(2):
+            numbers |= join_until_refused()
+            wait_until_all_are_away()
+
+        # From here on nobody is marked away, so they're all present at once.
+        worker.kill()
+        worker.wait()
+        worker = start_small_worker(service_url, check_in_seconds=300)
+        numbers |= join_until_refused()
+        assert len(numbers) >= 10_000, len(numbers)
+
+        for method, suffix in [("POST", "/check-in"), ("PUT", "")]:
+            replies = call_for_each(numbers, method, suffix)
+            assert {ticket: reply["number"] for ticket, reply in replies.items()} == numbers
+
+        admitted = [ticket for ticket, reply in replies.items() if reply["state"] == "admitted"]
+        assert admitted
+        for step in ["identity", "form", "upload"]:
+            call_for_each(admitted, "POST", f"/steps/{step}", status=204)
+
+        call_for_each(numbers, "DELETE", status=204)
+        Client(GATEWAY).call("PUT", "/tickets/latecomer")
     finally:
         worker.kill()
 
