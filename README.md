@@ -47,9 +47,9 @@ It's read at startup, and config.json is an example.
 | `timing.grace_seconds` | 120 | How long they can be away and keep their place |
 | `timing.start_seconds` | 60 | An unused session lasts this much longer than the place would have. As many check-ins as it takes to fill this time (4 by default) renew it as they would a place, and later ones don't |
 | `timing.idle_seconds` | 900 | How long a session that has begun lasts with no check-in or step |
-| `max_tickets` | 200,000 | How many places and sessions there may be |
+| `max_tickets` | 200,000 | How many places and sessions there may be. The line is also full while half of the memory limit (`STET_MEMORY`, or else the container's or the machine's) is in use |
 
-On four cores it answered 15,000 to 25,000 calls a second, and held a million tickets in 160 MB. If you raise `max_tickets`, raise `check_in_seconds` in proportion.
+On four cores it answered 15,000 to 25,000 calls a second, and held a million short tickets in 160 MB. The longest take 1.5 KB each. If you raise `max_tickets`, raise `check_in_seconds` in proportion.
 
 ## How it sets the pace
 

@@ -10,7 +10,6 @@ pub data Policy is Json {
   timing: Timing = Timing {},
   services: PerStep<Service>,
 
-  // If newcomers could fill the memory, the store would refuse those who are reconnecting too.
   // The default is about as many as four cores can hear from at the default interval.
   max_tickets: Headcount = 200_000,
 }

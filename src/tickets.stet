@@ -1,6 +1,7 @@
 // The routes that the portal's gateway calls for each applicant.
 import error
 import json { Json }
+import runtime
 import server/http { Request, Response, SignedIn }
 import server/verbs { Verbs }
 import ./pace { Pace }
@@ -49,11 +50,19 @@ fn standing(room: Room, applicant: Applicant, pace: Pace, timing: Timing) -> Sta
   })
 }
 
+// The store refuses reconnections once memory is three quarters full. Someone who returns from
+// being away takes up to a third more than they did, so newcomers have to stop well before that.
+fn is_memory_half_full() -> Bool {
+  limit = runtime.read(:memory_limit) else return false
+  runtime.read(:memory_long_lived) is some(used) and used > limit / 2
+}
+
 fn join(caller: SignedIn<Text>, request: Request, ticket: Ticket) -> Response {
   Policy { timing, max_tickets, .. } = policy.current()
+  ticket_limit = if is_memory_half_full() { 0 } else { max_tickets }
   pace = portal.current_pace()
   database.write(request, caller, (room, _) => {
-    applicant = room.join(ticket, timing, max_tickets) catch refusal {
+    applicant = room.join(ticket, timing, ticket_limit) catch refusal {
       fail error.conflict(code: "{refusal}")
     }
 
