@@ -9,3 +9,5 @@ limits src/main.stet
   nobody may use saved_state.Tx.skip_proof
   only src/rounds may use src/room.Room.tick
   only src/rounds may use src/room.Room.admit
+  only src/operator may use src/room.Room.set_limit
+  only src/operator may use src/room.Room.set_draining

@@ -150,11 +150,11 @@ fn compare(events: [Event], batch: SmallBatch) {
         model.pass_second(batch)
       }
       :limit(limit) => {
-        database.change(no_caller(), (room, _) => { room.max_sessions = limit })
+        database.change(no_caller(), (room, _) => room.set_limit(limit))
         model.seats = min(2, limit else 2)
       }
       :drain(is_draining) => {
-        database.change(no_caller(), (room, _) => { room.is_draining = is_draining })
+        database.change(no_caller(), (room, _) => room.set_draining(is_draining))
         model.is_draining = is_draining
       }
     }

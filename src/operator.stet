@@ -31,7 +31,7 @@ data Limit is Json { max_sessions: Headcount }
 
 fn set_limit(caller: Staff<Text>, request: Request, max_sessions: Headcount?) -> Response {
   database.write(request, caller, (room, tx) => {
-    room.max_sessions = max_sessions
+    room.set_limit(max_sessions)
     match max_sessions {
       some(limit) => tx.log_after_commit("{tx.caller_id} limited sessions to {limit}")
       none => tx.log_after_commit("{tx.caller_id} lifted the limit on sessions")
@@ -43,7 +43,7 @@ fn set_limit(caller: Staff<Text>, request: Request, max_sessions: Headcount?) ->
 
 fn set_draining(caller: Staff<Text>, request: Request, is_draining: Bool) -> Response {
   database.write(request, caller, (room, tx) => {
-    room.is_draining = is_draining
+    room.set_draining(is_draining)
     tx.log_after_commit("{tx.caller_id} set draining to {is_draining}")
     http.empty(204)
   })

@@ -82,8 +82,8 @@ pub type Room {
   clock: Int = 0,
 
   // The operator's controls. They only affect who gets in, and never who stays.
-  pub max_sessions: Headcount? = none,
-  pub is_draining: Bool = false,
+  pub readonly max_sessions: Headcount? = none,
+  pub readonly is_draining: Bool = false,
 }
 
 pub Room is store.Tables
@@ -231,6 +231,9 @@ pub fn Room.leave(edit self, ticket: Str) {
   @last_to_leave = leaver.number
   @applicants.remove(ticket)
 }
+
+pub fn Room.set_limit(edit self, max_sessions: Headcount?) { @max_sessions = max_sessions }
+pub fn Room.set_draining(edit self, is_draining: Bool) { @is_draining = is_draining }
 
 // An empty room has nothing to time, so it spares the disk.
 pub fn Room.tick(edit self) {
