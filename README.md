@@ -10,14 +10,14 @@ A worker that admits waiting applicants at the pace a struggling portal can bear
     export IDENTITY_URL=http://127.0.0.1:9000/ FORM_URL=http://127.0.0.1:9000/ UPLOAD_URL=http://127.0.0.1:9000/
     tmp/main --config config.json
 
-Each URL gets a GET every 5 seconds, so choose one that slows down when its service does. To try it out, `python3 -m http.server -b 127.0.0.1 -d test 9000` can stand in for all three. The worker listens at `HOST` and `PORT` (127.0.0.1:8080), and saves to the folder `DATA` (data).
+Each URL gets a GET 5 seconds after its last one ended, so choose one that slows down when its service does. Anything but a 2xx, even a redirect, counts as an outage. To try it out, `python3 -m http.server -b 127.0.0.1 -d test 9000` can stand in for all three. The worker listens at `HOST` and `PORT` (127.0.0.1:8080), and saves to the folder `DATA` (data).
 
     curl -X PUT -H 'Authorization: Bearer [REDACTED]' 127.0.0.1:8080/tickets/ann
     {"state":"waiting","number":1,"ahead":0,"estimate_seconds":1,"is_draining":false,"check_in_seconds":1}
 
 ## Routes
 
-The portal's gateway gives each applicant a ticket, which is up to 256 bytes with no slash, such as a UUID, and makes these calls for them. All are safe to repeat.
+The portal's gateway gives each applicant a ticket, which is one segment of a path, of up to 256 bytes, such as a UUID, and makes these calls for them. All are safe to repeat.
 
 | Call | What it does |
 |-|-|
@@ -40,7 +40,7 @@ It's read at startup, and config.json is an example.
 
 | Setting | Default | Meaning |
 |-|-|-|
-| `services.S.capacity` | required | How many applicants the service bears at once on a good day. The worker aims for this, and chance peaks go up to a third higher, so leave some margin |
+| `services.S.capacity` | required | How many applicants the service bears at once on a good day. The worker aims for this, but chance alone can bring a third more, and a crowd that moves in step nearly twice as many (NOTES.md), so leave some margin |
 | `services.S.step_seconds` | required | How long an applicant typically spends on that step |
 | `services.S.target_ms` | required | A slower probe means that it's struggling. After four times this, the probe has failed |
 | `timing.check_in_seconds` | 15 | Someone who's silent for two of these is *away*, and others may pass them |
@@ -67,7 +67,7 @@ These take the store and its indexes on trust. Times are on the room's clock, wh
 - Only someone who is marked present is admitted, never ahead of another who is and has an earlier number, and never beyond the operator's limit. A session never turns back into a place.
 - Nobody joins or is admitted during a drain. Setting a limit or a drain changes nobody's place or session.
 - The clock only moves forward, by a second at a time. No deadline is brought forward, except that returning from being away, or a session's first step, starts a new one.
-- Nobody is marked away or removed before their deadline, or removed straight from the line without being away first. The one exception is the ticket that a `DELETE` names.
+- Nobody is marked away or removed before their deadline, or removed straight from the line without being away first. The one exception is whoever the room records as having left. Only the room's own code can record that, and it does so just for the ticket that a `DELETE` names.
 
 **Of each action:**
 
@@ -84,6 +84,7 @@ These take the store and its indexes on trust. Times are on the room's clock, wh
 - The round: that it comes once a second, stands still during downtime, expires every batch before it admits, and uses the latest limits. So it's only tested that "marked present" means recently heard from, in real time.
 - That the forecast resembles what a crowd really does. It assumes a steady flow at the configured `step_seconds`, and is tried on a simulated opening day.
 - That the routes pass on the right ticket, step and settings, and their replies, including `ahead` and the estimates.
+- That newcomers leave enough memory for everyone else to reconnect.
 - The probes, the ceiling, sign-in, and that places, sessions, the operator's limit and a drain survive a crash.
 
-The tests include a plain model that's compared with the real store and rounds, thousands of applicants dropped at once, and the whole worker under disk and network faults.
+The tests include a plain model that's compared with the real store and rounds, thousands of applicants dropped at once, and the whole worker under disk and network faults and short of memory.
