@@ -7,7 +7,7 @@
 - **Should step times be measured?** We trust `step_seconds`. When uploads took twice that long, 611 people were on them at once. The alternative is to learn the times from the sessions.
 - **Does an open tab count as "actively applying"?** Once a session has begun, check-ins alone keep it for ever, so enough forgotten tabs stop the line, and one stops a drain from ending. The gateway has to stop checking in for them. The alternative is a longest time for each step, which could throw out someone slow.
 - **How long does a no-show keep their turn?** Only the first few check-ins renew an unused session (`start_seconds` in README.md). After those it can lapse even within a grace period. If they all renewed it, forgotten tabs could stop the line.
-- **Should deadlines pause when check-ins can't get through?** They run on while the gateway is down, or the worker has more calls than it can answer, so 150 seconds of that can empty the line. Stopping the worker pauses them. The alternative is to pause whenever most of the line falls silent at once.
+- **Should deadlines pause when check-ins can't get through?** They run on while the worker has more calls than it can answer, and while the gateway is down, which empties the line in 150 seconds. Stopping the worker pauses them. The alternative is to pause whenever most of the line falls silent at once.
 
 ## Rules that must always hold
 1. Nobody who arrived after me is admitted while I'm present and still waiting.
