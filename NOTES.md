@@ -1,12 +1,7 @@
 # Notes
 
 ## Open questions
-- **Who are the "current applicants" that a drain lets finish?** We take them to be those already admitted. A drain stops joins and admissions. Those waiting keep their places while they check in, in case the line reopens.
-- **Who issues tickets?** We leave that to the portal's gateway, which makes every call for the applicants. So stopping one person from getting many tickets is the gateway's job.
-- **Should an empty portal be filled at once, or gradually?** We fill it at once, but the forecast then treats that group as if it were spread out. With config.json, uploads (capacity 300) peaked at 322 when step times varied by ±50%, and at 500 when they didn't vary. With steps of 30, 600 and 300 seconds it was 335 and 552, and 416 at ±25%. The alternative is a steady rate, which makes people wait while the portal is idle.
-- **Should step times be measured?** We trust `step_seconds`. When uploads took twice that long, 611 people were on them at once. The alternative is to learn the times from the sessions.
 - **Does an open tab count as "actively applying"?** Once a session has begun, check-ins alone keep it for ever, so enough forgotten tabs stop the line, and one stops a drain from ending. The gateway has to stop checking in for them. The alternative is a longest time for each step, which could throw out someone slow.
-- **How long does a no-show keep their turn?** Only the first few check-ins renew an unused session (`start_seconds` in README.md). After those it can lapse even within a grace period. If they all renewed it, forgotten tabs could stop the line.
 - **Should deadlines pause when check-ins can't get through?** They run on while the worker has more calls than it can answer, and while the gateway is down, which empties the line in 150 seconds. Stopping the worker pauses them. The alternative is to pause whenever most of the line falls silent at once.
 
 ## Rules that must always hold
@@ -18,6 +13,11 @@
 6. Once a drain begins, nobody joins or is admitted, and I can still finish my application.
 
 ## Other rules that a user would notice
+- A drain stops admissions as well as joins, so the "current applicants" who finish are those already admitted. Those waiting keep their places while they check in, in case the line reopens.
+- The gateway issues tickets, and makes every call for the applicants.
+- An empty portal is filled at once, and not at a steady rate.
+- `step_seconds` is trusted. Step times aren't measured.
+- Only the first few check-ins renew a session that hasn't begun. After those it can lapse even within a grace period.
 - Deadlines count the worker's one-second rounds, so they stretch while it's down or unable to save, and changing the machine's clock doesn't move them.
 - A restart with shorter timings brings no deadline forward, even for those who then check in. Returning from being away, or taking a first step, starts a new deadline by the current timings.
 - A ticket that has left or lapsed may join again, at the back.

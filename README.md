@@ -17,7 +17,7 @@ Each URL gets a GET 5 seconds after its last one ended, so choose one that slows
 
 ## Routes
 
-The portal's gateway gives each applicant a ticket, which is one segment of a path, of up to 256 bytes, such as a UUID, and makes these calls for them. All are safe to repeat.
+The portal's gateway gives each applicant a ticket, which is one segment of a path, of up to 256 bytes, such as a UUID, and makes these calls for them. All are safe to repeat. Stopping one person from getting many tickets is the gateway's job.
 
 | Call | What it does |
 |-|-|
@@ -26,7 +26,7 @@ The portal's gateway gives each applicant a ticket, which is one segment of a pa
 | `POST /tickets/T/steps/S` | Records that T is on `identity`, `form` or `upload`. Call it before passing a request on to that service: 204 means go ahead, and 409 `not_admitted` means don't |
 | `DELETE /tickets/T` | Finishes or leaves |
 
-An operator's token can also make these. `GET /healthz` needs no token.
+An operator's token can also make these, and a token that's in both lists is an operator's. `GET /healthz` needs no token.
 
 | Call | What it does |
 |-|-|
@@ -40,12 +40,12 @@ It's read at startup, and config.json is an example.
 
 | Setting | Default | Meaning |
 |-|-|-|
-| `services.S.capacity` | required | How many applicants the service bears at once on a good day. The worker aims for this, but chance alone can bring a third more, and a crowd that moves in step nearly twice as many (NOTES.md), so leave some margin |
+| `services.S.capacity` | required | How many applicants the service bears at once on a good day. The worker aims for this, but chance alone can bring a third more, and a crowd that moves in step nearly twice as many (below), so leave some margin |
 | `services.S.step_seconds` | required | How long an applicant typically spends on that step |
 | `services.S.target_ms` | required | A slower probe means that it's struggling. After four times this, the probe has failed |
 | `timing.check_in_seconds` | 15 | Someone who's silent for two of these is *away*, and others may pass them |
 | `timing.grace_seconds` | 120 | How long they can be away and keep their place |
-| `timing.start_seconds` | 60 | An unused session lasts this much longer than the place would have. As many check-ins as it takes to fill this time (4 by default) renew it as they would a place, and later ones don't |
+| `timing.start_seconds` | 60 | An unused session lasts this much longer than the place would have. As many check-ins as it takes to fill this time (4 by default) renew it as they would a place, and later ones don't, so it can then lapse even within a grace period |
 | `timing.idle_seconds` | 900 | How long a session that has begun lasts with no check-in or step |
 | `max_tickets` | 200,000 | How many places and sessions there may be. The line is also full while half of the memory limit (`STET_MEMORY`, or else the container's or the machine's) is in use |
 
@@ -56,6 +56,11 @@ On four cores it answered 15,000 to 25,000 calls a second, and held a million sh
 - **Each service has a limit** (src/gauge.stet). A slow or failed probe cuts it by a quarter, and a good one adds 5% of the capacity. Six bad probes in a row also lower its ceiling toward the load at which the trouble began, and that recovers over an hour or two of use. While a service's last probe has failed, nobody is admitted.
 - **Each service has a forecast** (src/pace.stet). If 300 people are on a 10-minute form, 30 a minute will reach a 2-minute upload, which should then expect 60 at once.
 - **Once a second** (src/rounds.stet), the room (src/admission.stet) admits as many from the front as keep every forecast within its limit.
+
+The forecast can be too low in two ways:
+
+- **An empty portal is filled at once,** but the forecast treats that group as if it were spread out. With config.json, uploads (capacity 300) peaked at 322 when step times varied by ±50%, and at 500 when they didn't vary. With steps of 30, 600 and 300 seconds it was 335 and 552, and 416 at ±25%.
+- **`step_seconds` is trusted.** When uploads took twice that long, 611 people were on them at once.
 
 ## What's proved
 
