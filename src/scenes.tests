@@ -1,4 +1,5 @@
 // Helpers that run the real main on a simulated network, disk and clock.
+import json
 import server/scenarios {
   Reply, TestClient, as_user, peer_address, send_sigterm, set_peer, start, wait, write_file,
 }
@@ -16,7 +17,21 @@ const small_portal = `
   } }
   `
 
-pub fn with_worker(scene: fn()) {
+// A portal with space for everyone, and timings that run out in seconds.
+const short_timings = `
+  { "timing": {
+    "check_in_seconds": 2, "grace_seconds": 6, "start_seconds": 4, "idle_seconds": 10
+  }, "services": {
+    "identity": { "capacity": 100, "step_seconds": 10, "target_ms": 500 },
+    "form": { "capacity": 100, "step_seconds": 10, "target_ms": 500 },
+    "upload": { "capacity": 100, "step_seconds": 10, "target_ms": 500 }
+  } }
+  `
+
+pub fn with_worker(scene: fn()) { with_config(small_portal, scene) }
+pub fn with_short_timings(scene: fn()) { with_config(short_timings, scene) }
+
+fn with_config(config: Str, scene: fn()) {
   scenarios.run(
     main.main,
     settings: [
@@ -28,7 +43,7 @@ pub fn with_worker(scene: fn()) {
       "FORM_URL={peer_address("form")}",
       "UPLOAD_URL={peer_address("upload")}",
     ],
-    files: [("config.json", small_portal)],
+    files: [("config.json", config)],
     scene,
   )
 }
@@ -38,6 +53,11 @@ pub fn olga() -> TestClient {
 }
 
 pub fn status() -> Reply { olga().get("/status") }
+
+pub fn set_limit(max_sessions: Int) {
+  body = json.object().put("max_sessions", max_sessions).finish()
+  expect olga().put("/limit", body).status() == 204
+}
 
 pub fn gateway() -> TestClient {
   as_user("gateway").with_header("authorization", "Bearer {gateway_token}")
