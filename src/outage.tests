@@ -1,6 +1,8 @@
 // Scenes in which the gateway falls silent.
-import server/scenarios { kill, start, wait }
-import ./scenes { check_in, join, olga, set_limit, status, with_short_timings }
+import server/scenarios { anonymous, kill, move_clock, start, stored_rows, wait }
+import ./scenes {
+  check_in, gateway, join, leave, olga, reach, set_limit, status, with_short_timings,
+}
 
 with scenarios
 
@@ -65,5 +67,92 @@ test "nobody is admitted until the gateway is heard from again" {
     expect check_in("t1").int_at("number") == 1
     wait(1s)
     expect check_in("t1").text_at("state") == "admitted"
+  })
+}
+
+// What can happen during an outage without being a well-formed, signed-in call for a ticket.
+type Noise =
+  | hour_passes
+  | date_changes
+  | health_is_checked
+  | limit_is_lifted
+  | drain_comes_and_goes
+  | stranger_calls
+  | step_is_unknown
+  | ticket_is_too_long
+
+fn make_noise(noise: Noise) {
+  match noise {
+    :hour_passes => wait(1h, jumps: 5)
+    :date_changes => move_clock(-24h)
+    :health_is_checked => expect anonymous().get("/healthz").status() == 200
+    :limit_is_lifted => expect olga().delete("/limit").status() == 204
+    :drain_comes_and_goes => {
+      expect olga().put("/drain", "").status() == 204 and olga().delete("/drain").status() == 204
+    }
+    :stranger_calls => expect anonymous().post("/tickets/t1/check-in", "").status() == 401
+    :step_is_unknown => expect reach("t1", "payment") == 404
+    :ticket_is_too_long => expect check_in("t".repeat(257)).status() == 404
+  }
+}
+
+// Everyone's stage and deadline, and the clock that those are on.
+fn saved_standings() -> List<Text> {
+  (stored_rows("clock") + stored_rows("applicants")).map(row => "{row.key} {row.value}")
+}
+
+type Present = Int where 0 <= it <= 20
+
+test "whatever else happens in an outage, nobody loses time or is admitted" (
+  present: Present,
+  noises: [Noise; 4],
+) {
+  set_time_limit(120s)
+  with_short_timings(() => {
+    // Two have sessions, of which one has begun. The rest of the line has had time to be away.
+    line_up(22)
+    set_limit(2)
+    wait(1100ms)
+    expect reach("t1", "form") == 204
+    for _ in 0..4 {
+      wait(1s)
+      expect_same_numbers(2 + present)
+    }
+
+    wait(2100ms)
+    expect status().int_at("away") == 20 - present
+    before = saved_standings()
+    for noise in noises {
+      make_noise(noise)
+      wait(1100ms)
+      expect saved_standings() == before
+    }
+
+    expect_same_numbers(22)
+  })
+}
+
+test "any signed-in call for a ticket ends the silence, even one that's refused" {
+  with_short_timings(() => {
+    line_up(20)
+    expect olga().put("/drain", "").status() == 204
+    wait(1900ms)
+    expect not is_paused()
+    wait(200ms)
+    expect is_paused()
+
+    client = if each(true, false) { gateway() } else { olga() }
+    match each(1..=6) {
+      1 => expect client.put("/tickets/t1", "").status() == 200
+      2 => expect client.put("/tickets/nobody", "").status() == 409
+      3 => expect client.post("/tickets/t1/check-in", "").status() == 200
+      4 => expect client.post("/tickets/nobody/check-in", "").status() == 404
+      5 => expect client.post("/tickets/t1/steps/form", "").status() == 409
+      else => expect client.delete("/tickets/nobody").status() == 204
+    }
+
+    before = stored_rows("clock")
+    wait(1900ms)
+    expect not is_paused() and stored_rows("clock") != before
   })
 }
