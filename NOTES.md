@@ -2,7 +2,6 @@
 
 ## Open questions
 - **Does an open tab count as "actively applying"?** Once a session has begun, check-ins alone keep it for ever, so enough forgotten tabs stop the line, and one stops a drain from ending. The gateway has to stop checking in for them. The alternative is a longest time for each step, which could throw out someone slow.
-- **Should deadlines pause when check-ins can't get through?** They run on while the worker has more calls than it can answer, and while the gateway is down, which empties the line in 150 seconds. Stopping the worker pauses them. The alternative is to pause whenever most of the line falls silent at once.
 
 ## Rules that must always hold
 1. Nobody who arrived after me is admitted while I'm present and still waiting.
@@ -11,6 +10,7 @@
 4. While I'm actively applying, I'm never thrown out, however far the limit is lowered.
 5. Nobody is admitted into capacity that I'm predicted to need for a later step.
 6. Once a drain begins, nobody joins or is admitted, and I can still finish my application.
+7. However long a pause lasts, it takes no time from my place or session, and nobody is admitted during it.
 
 ## Other rules that a user would notice
 - A drain stops admissions as well as joins, so the "current applicants" who finish are those already admitted. Those waiting keep their places while they check in, in case the line reopens.
@@ -18,7 +18,8 @@
 - An empty portal is filled at once, and not at a steady rate.
 - `step_seconds` is trusted. Step times aren't measured.
 - Only the first few check-ins renew a session that hasn't begun. After those it can lapse even within a grace period.
-- Deadlines count the worker's one-second rounds, so they stretch while it's down or unable to save, and changing the machine's clock doesn't move them.
+- Deadlines count the worker's one-second rounds, so they stretch while it's down, paused or unable to save, and changing the machine's clock doesn't move them.
+- The silence that leads to a pause is measured in real time, and its first `check_in_seconds` count against everyone, as they do again after each restart. A call ends it even if it's made with an operator's token, or can't be saved.
 - A restart with shorter timings brings no deadline forward, even for those who then check in. Returning from being away, or taking a first step, starts a new deadline by the current timings.
 - A ticket that has left or lapsed may join again, at the back.
 - A session that hasn't begun counts as load on the identity service, so many no-shows slow the line.

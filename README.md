@@ -30,9 +30,15 @@ An operator's token can also make these, and a token that's in both lists is an 
 
 | Call | What it does |
 |-|-|
-| `GET /status` | Shows whether the line is `open`, `draining` or `drained`, its counts, and each service's response time, limit, load and forecast |
+| `GET /status` | Shows whether the line is `open`, `draining` or `drained`, whether it `is_paused`, its counts, and each service's response time, limit, load and forecast |
 | `PUT /limit`, `DELETE /limit` | Sets a limit on sessions, as in `{"max_sessions":500}`, or lifts it |
 | `PUT /drain`, `DELETE /drain` | Stops joins and admissions while those admitted finish, or reopens the line |
+
+## When the gateway is down
+
+The room is *paused* while at least 20 tickets are in line, waiting or away, and the gateway has been silent for more than `check_in_seconds`. No time then runs against any place or session, and nobody is admitted. Any well-formed, signed-in call for a ticket ends the silence, even one that gets 404 or 409. Other routes don't, and a restart counts it afresh.
+
+This doesn't cover a shorter line, or an outage or overload that lets some calls through. The worker can't tell an outage from a crowd that has left, so that pauses it too, until the next call. A drain waits through a pause.
 
 ## The config file
 
@@ -77,8 +83,9 @@ These take the store and its indexes on trust. Times are on the room's clock, wh
 **Of each action:**
 
 - A check-in restores a place that's still held, and renews a session, though an unused one only as often as `start_seconds` allows. Joining again does the same. A join is refused only to a newcomer, and only if the line is closed or full. Anyone with a session can move between steps, even during a drain. Leaving removes that ticket. None of these touches another ticket.
-- Expiry marks someone who was waiting as away, with the whole grace period to come, and removes anyone else who is overdue. Unless it fills its batch, it leaves nobody overdue. A tick adds a second unless the room is empty.
-- If admission lets anyone in, then every service's limit covers its forecast for all of the sessions, old and new. It only leaves someone waiting during a drain, after a full batch, or if one more would break a service's limit or the operator's.
+- Expiry marks someone who was waiting as away, with the whole grace period to come, and removes anyone else who is overdue. Unless it fills its batch, it leaves nobody overdue. A tick adds a second unless the room is empty or paused.
+- Given how long the gateway has been silent, the room is paused just when the rule above says, and then neither a tick nor admission changes anything.
+- If admission lets anyone in, then every service's limit covers its forecast for all of the sessions, old and new. It only leaves someone waiting during a drain or a pause, after a full batch, or if one more would break a service's limit or the operator's.
 - A service's forecast is the fewest seats that hold those who are there and keep up with each earlier step, or else hold everyone who could still arrive. There are no openings if a service is already over its limit, and always some for an empty portal that works.
 - A good probe raises a service's limit unless it's at its ceiling, and a bad one lowers it, but not below one. After a failed one, it counts as zero.
 
@@ -87,6 +94,7 @@ These take the store and its indexes on trust. Times are on the room's clock, wh
 **Only tested:**
 
 - The round: that it comes once a second, stands still during downtime, expires every batch before it admits, and uses the latest limits. So it's only tested that "marked present" means recently heard from, in real time.
+- Which calls end the gateway's silence, and that the round and `/status` are told its true length.
 - That the forecast resembles what a crowd really does. It assumes a steady flow at the configured `step_seconds`, and is tried on a simulated opening day.
 - That the routes pass on the right ticket, step and settings, and their replies, including `ahead` and the estimates.
 - That newcomers leave enough memory for everyone else to reconnect.

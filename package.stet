@@ -9,5 +9,6 @@ limits src/main.stet
   nobody may use saved_state.Tx.skip_proof
   only src/rounds may use src/room.Room.tick
   only src/rounds may use src/room.Room.admit
+  only src/tickets may use src/gateway.Silence.reset
   only src/operator may use src/room.Room.set_limit
   only src/operator may use src/room.Room.set_draining

@@ -110,18 +110,22 @@ spec fn Room.has_space_for(self, newcomers: Int, pace: Pace) -> Bool {
 }
 
 // Gives sessions to as many from the front of the line as the portal can bear, up to `batch`.
-pub fn Room.admit(edit self, batch: Headcount, pace: Pace, timing: Timing) {
+pub fn Room.admit(edit self, batch: Headcount, pace: Pace, silence: Duration, timing: Timing) {
+  claim if (old self).is_paused(silence, timing) { identical(self, old self) }
   claim @has_only_admitted_since(old self, timing)
   claim @has_passed_nobody_since(old self)
 
   // If it admits anyone, then all of the sessions, old and new, fit within every limit.
   claim @has_space_for(0, pace) or identical(self, old self)
 
-  // It only leaves someone waiting if it has admitted a whole batch, or one more wouldn't fit.
+  // It only leaves someone waiting in a pause, after a whole batch, or if one more wouldn't fit.
   claim @headcount(:admitted) <= (old self).headcount(:admitted) + batch
   claim @headcount(:admitted) == (old self).headcount(:admitted) + batch
+    or (old self).is_paused(silence, timing)
     or not @has_space_for(1, pace)
     or every ticket: Text { @holder(ticket)?.stage is not some(:waiting) }
+
+  if @is_paused(silence, timing) { return }
 
   openings = pace.openings(@load(), @allowance(batch))
   for done in 0..openings {

@@ -9,6 +9,7 @@ import server/auth
 import server/config
 import server/http
 import server/saved_state
+import ./gateway { Silence, Stopwatch }
 import ./operator
 import ./policy { Policy }
 import ./portal { Gauges, Panel }
@@ -83,7 +84,8 @@ fn main() {
   http_config.validate(host)
   with saved_state.Store = database.open(store_options),
       settings.Given = settings.give(configured),
-      Gauges = Panel(configured.services) {
+      Gauges = Panel(configured.services),
+      Silence = Stopwatch() {
     cores.each(config.core_count(port), _ => serve(host, port, callers, urls))
   }
 }

@@ -2,11 +2,13 @@
 // shares none of its logic.
 import settings
 import system { FakeDisk, FakeEnv }
+import tasks
 import server/auth
 import server/config
 import server/credentials
 import server/rules { no_caller }
 import server/saved_state
+import ./gateway { Silence, Stopwatch }
 import ./gauge { Service }
 import ./panels { warm_up }
 import ./policy { Policy }
@@ -30,6 +32,7 @@ with Env = FakeEnv { vars: Map.of_pairs([("TOKENS", "gateway:{token}")]) }
 with Fs, Disk, FileInfo, FileControl = FakeDisk.new()
 with saved_state.Store = database.open_in("data")
 with settings.Given = settings.give(Policy { services }), Gauges = Panel(services)
+with Silence = Stopwatch()
 
 type Name = ann | bo | cy | di
 type Few = Int where 0 <= it <= 4
@@ -38,6 +41,7 @@ type SmallBatch = Int where 1 <= it <= 3
 type Event =
   | join(Name)
   | everyone_joins
+  | crowd_joins  // 19 others, who bring the line to around the length that pauses
   | check_in(Name)
   | reach(Name, Step)
   | leave(Name)
@@ -46,7 +50,7 @@ type Event =
   | drain(Bool)
 
 data Person {
-  name: Name,
+  name: Text,
   silent_for: Int = 0,
   is_admitted: Bool = false,
   times_told: Int = 0,
@@ -61,9 +65,14 @@ fn Person.longest_silence(self) -> Int {
 }
 
 // `people` is in order of arrival.
-data Model { people: List<Person> = [], seats: Int = 2, is_draining: Bool = false }
+data Model {
+  people: List<Person> = [],
+  seats: Int = 2,
+  is_draining: Bool = false,
+  no_calls_for: Int = 0,
+}
 
-fn Model.hear_from(edit self, name: Name) -> Bool {
+fn Model.hear_from(edit self, name: Str) -> Bool {
   edit person = @people.first_where(it => it.name == name) else return false
   if not person.is_admitted or person.step is not none {
     person.silent_for = 0
@@ -76,13 +85,13 @@ fn Model.hear_from(edit self, name: Name) -> Bool {
   true
 }
 
-fn Model.join(edit self, name: Name) -> Bool {
+fn Model.join(edit self, name: Str) -> Bool {
   if @hear_from(name) { return true }
   if not @is_draining { @people.push(Person { name }) }
   not @is_draining
 }
 
-fn Model.reach(edit self, name: Name, step: Step) -> Bool {
+fn Model.reach(edit self, name: Str, step: Step) -> Bool {
   edit person = @people.first_where(it => it.name == name and it.is_admitted) else return false
   person.step = step
   person.silent_for = 0
@@ -90,6 +99,9 @@ fn Model.reach(edit self, name: Name, step: Step) -> Bool {
 }
 
 fn Model.pass_second(edit self, batch: SmallBatch) {
+  @no_calls_for += 1
+  if @no_calls_for > 1 and @people.count(it => not it.is_admitted) >= 20 { return }
+
   for edit person in @people { person.silent_for += 1 }
   @people.retain(person => person.silent_for <= person.longest_silence())
 
@@ -109,16 +121,23 @@ fn gateway() -> rules.Actor<Text> {
   rules.verified_user(verified.with_stamp(""))
 }
 
-fn join(name: Name) {
-  _ = database.change(gateway(), (room, _) => room.join(name.name, timing, max_tickets: 9))
+fn end_silence(edit model: Model) {
+  Silence.reset()
+  model.no_calls_for = 0
 }
 
-fn join_both(edit model: Model, name: Name) {
+fn join(name: Str) {
+  _ = database.change(gateway(), (room, _) => room.join(name, timing, max_tickets: 99))
+}
+
+fn join_both(edit model: Model, name: Str) {
+  end_silence(edit model)
   if model.join(name) { join(name) } else { expect join(name) fails Refusal.line_closed }
 }
 
-fn check_in_both(edit model: Model, name: Name) {
-  found = database.change(gateway(), (room, _) => room.check_in(name.name, timing))
+fn check_in_both(edit model: Model, name: Str) {
+  end_silence(edit model)
+  found = database.change(gateway(), (room, _) => room.check_in(name, timing))
   expect model.hear_from(name) == (found is not none)
 
   applicant = found else return
@@ -133,20 +152,26 @@ fn compare(events: [Event], batch: SmallBatch) {
   var model = Model {}
   for event in events {
     match event {
-      :join(name) => join_both(edit model, name)
-      :everyone_joins => for name in Name.all { join_both(edit model, name) }
-      :check_in(name) => check_in_both(edit model, name)
+      :join(name) => join_both(edit model, name.name)
+      :everyone_joins => for name in Name.all { join_both(edit model, name.name) }
+      :crowd_joins => for n in 0..19 { join_both(edit model, "other {n}") }
+      :check_in(name) => check_in_both(edit model, name.name)
       :reach(name, step) => {
+        end_silence(edit model)
         went_ahead =
           database.change(gateway(), (room, _) => room.reach_step(name.name, step, timing))
-        expect went_ahead == model.reach(name, step)
+        expect went_ahead == model.reach(name.name, step)
       }
       :leave(name) => {
+        end_silence(edit model)
         database.change(gateway(), (room, _) => room.leave(name.name))
-        model.people.retain(it => it.name != name)
+        model.people.retain(it => it.name != name.name)
       }
       :pass_seconds(seconds) => for _ in 0..seconds {
+        // Calls come halfway between rounds.
+        _ = tasks.sleep(500ms)
         run_round(timing, batch)
+        _ = tasks.sleep(500ms)
         model.pass_second(batch)
       }
       :limit(limit) => {
@@ -169,7 +194,7 @@ fn compare(events: [Event], batch: SmallBatch) {
     }
   }
 
-  for name in Name.all { check_in_both(edit model, name) }
+  for name in Name.all { check_in_both(edit model, name.name) }
 }
 
 test "the room agrees with a plain list" (events: List<Event>, batch: SmallBatch) {
@@ -192,6 +217,13 @@ test "someone who returns early in their grace period is present only for the us
     ],
     batch: 1,
   )
+}
+
+test "the room pauses when the model does, with any line of around 20" {
+  var events: List<Event> = [:limit(each(0..=2)), :crowd_joins, :join(:ann)]
+  events.push(each(Event.leave(:ann), :join(:bo), :everyone_joins))
+  for _ in 0..9 { events.append([:pass_seconds(4), :check_in(:ann)]) }
+  compare(events, batch: each(1, 2))
 }
 
 // Generated events seldom hit an exact second, so this tries them all.

@@ -2,7 +2,9 @@
 import json { Json }
 import server/http { Request, Response, Staff }
 import server/verbs { Verbs }
+import ./gateway { Silence }
 import ./pace { session_count }
+import ./policy
 import ./portal { Gauges }
 import ./room { database }
 import ./steps { PerStep, per_step }
@@ -53,6 +55,7 @@ type Line = open | draining | drained
 
 data Status {
   line: Line,
+  is_paused: Bool,
   waiting: Int,
   away: Int,
   sessions: Int,
@@ -74,6 +77,7 @@ fn show_status(_: Staff<Text>) -> Status {
   sessions = session_count(load)
   Status {
     line: if not room.is_draining { :open } else if sessions > 0 { :draining } else { :drained },
+    is_paused: room.is_paused(Silence.elapsed(), policy.current().timing),
     waiting: room.count(:waiting),
     away: room.count(:away),
     sessions,

@@ -1,5 +1,5 @@
 // Scenes in which the gateway falls silent.
-import server/scenarios { anonymous, kill, move_clock, start, stored_rows, wait }
+import server/scenarios { anonymous, kill, move_clock, set_disk_fault, start, stored_rows, wait }
 import ./scenes {
   check_in, gateway, join, leave, olga, reach, set_limit, status, with_short_timings,
 }
@@ -154,5 +154,15 @@ test "any signed-in call for a ticket ends the silence, even one that's refused"
     before = stored_rows("clock")
     wait(1900ms)
     expect not is_paused() and stored_rows("clock") != before
+  })
+}
+
+test "nobody is admitted by a round that a slow disk has held up until a pause" {
+  with_short_timings(() => {
+    line_up(20)
+    expect olga().delete("/limit").status() == 204
+    set_disk_fault(:slow(5s))
+    wait(15s)
+    expect is_paused() and status().int_at("sessions") == 0
   })
 }

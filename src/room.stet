@@ -78,7 +78,7 @@ pub type Room {
   last_to_leave: Int? = none,
 
   // The seconds for which the room has been working. Unlike the machine's clock, it stands still
-  // while the worker is down, when nobody can check in.
+  // while the worker is down or the room is paused, when nobody can check in.
   clock: Int = 0,
 
   // The operator's controls. They only affect who gets in, and never who stays.
@@ -235,12 +235,27 @@ pub fn Room.leave(edit self, ticket: Str) {
 pub fn Room.set_limit(edit self, max_sessions: Headcount?) { @max_sessions = max_sessions }
 pub fn Room.set_draining(edit self, is_draining: Bool) { @is_draining = is_draining }
 
+// A shorter line that falls silent may just have left.
+const min_paused_line = 20
+
+// Whether the gateway's `silence` is taken for an outage.
+pub fn Room.is_paused(self, silence: Duration, timing: Timing) -> Bool {
+  claim result
+    == (@headcount(:waiting) + @headcount(:away) >= 20
+      and silence > Duration.from_seconds(timing.check_in_seconds))
+
+  silence > Duration.from_seconds(timing.check_in_seconds)
+    and @count(:waiting) + @count(:away) >= min_paused_line
+}
+
 // An empty room has nothing to time, so it spares the disk.
-pub fn Room.tick(edit self) {
-  claim @clock == old @clock + if @applicants.size() == 0 { 0 } else { 1 }
+pub fn Room.tick(edit self, silence: Duration, timing: Timing) {
+  claim @clock
+    == old @clock
+      + if @applicants.size() == 0 or (old self).is_paused(silence, timing) { 0 } else { 1 }
   claim identical(self, Room { ..old self, clock: @clock })
 
-  if @applicants.size() > 0 { @clock += 1 }
+  if @applicants.size() > 0 and not @is_paused(silence, timing) { @clock += 1 }
 }
 
 spec fn Room.is_overdue(self, ticket: Str) -> Bool {

@@ -3,6 +3,7 @@ import logging
 import tasks
 import server/http
 import server/rules
+import ./gateway { Silence }
 import ./portal
 import ./room { Timing, database }
 import ./units { Headcount }
@@ -21,7 +22,8 @@ pub fn run(timing: Timing) {
 }
 
 pub fn run_round(timing: Timing, batch: BatchSize = batch_size) {
-  database.change(rules.no_caller(), (room, _) => room.tick())
+  var silence = Silence.elapsed()
+  database.change(rules.no_caller(), (room, _) => room.tick(silence, timing))
   loop {
     expired = database.change(rules.no_caller(), (room, _) => room.expire(batch, timing))
     if expired < batch { break }
@@ -29,5 +31,6 @@ pub fn run_round(timing: Timing, batch: BatchSize = batch_size) {
 
   // This comes last, so that nobody who has fallen silent is still counted as present.
   pace = portal.current_pace()
-  database.change(rules.no_caller(), (room, _) => room.admit(batch, pace, timing))
+  silence = Silence.elapsed()  // A pause may have begun while those changes were being saved.
+  database.change(rules.no_caller(), (room, _) => room.admit(batch, pace, silence, timing))
 }

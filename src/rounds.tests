@@ -2,6 +2,7 @@
 import settings
 import system { FakeDisk, FakeEnv }
 import server/saved_state
+import ./gateway { Silence, Stopwatch }
 import ./gauge { Service }
 import ./panels { warm_up }
 import ./policy { Policy }
@@ -16,6 +17,7 @@ with Env = FakeEnv {}
 with Fs, Disk, FileInfo, FileControl = FakeDisk.new()
 with saved_state.Store = database.open_in("data")
 with settings.Given = settings.give(Policy { services }), Gauges = Panel(services)
+with Silence = Stopwatch()
 
 // Each ticket is named after the number that it gets. Nobody is admitted until `warm_up`.
 fn line_up(crowd: Size) {
@@ -28,8 +30,12 @@ fn check_in(number: Int) -> Applicant? {
   database.change(rules.no_caller(), (room, _) => room.check_in("{number}", timing))
 }
 
+// The gateway is up throughout, so only the applicants are silent.
 fn pass_seconds(seconds: Size) {
-  for _ in 0..seconds { run_round(timing) }
+  for _ in 0..seconds {
+    Silence.reset()
+    run_round(timing)
+  }
 }
 
 data Counts { waiting: Int = 0, away: Int = 0, admitted: Int = 0 }

@@ -49,9 +49,9 @@ fn Rush.run(edit self, minutes: Int) -> Tally {
   for _ in 0..minutes * 60 {
     if @second % 5 == 0 { @probe() }
     current = Pace.of(services, @gauges)
-    @hall.tick()
+    @hall.tick(silence: 0s, timing)
     expect @hall.expire(1, timing) == 0
-    @hall.admit(1000, current, timing)
+    @hall.admit(1000, current, silence: 0s, timing)
     for at in 0..@people.size {
       if @people[at].acts_at == @second { @act(at, current) }
     }

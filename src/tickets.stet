@@ -1,9 +1,11 @@
-// The routes that the portal's gateway calls for each applicant.
+// The routes that the portal's gateway calls for each applicant. Each ends the silence before it
+// writes, so that a call counts even if it's refused or can't be saved.
 import error
 import json { Json }
 import runtime
 import server/http { Request, Response, SignedIn }
 import server/verbs { Verbs }
+import ./gateway { Silence }
 import ./pace { Pace }
 import ./policy { Policy }
 import ./portal
@@ -58,6 +60,7 @@ fn is_memory_half_full() -> Bool {
 }
 
 fn join(caller: SignedIn<Text>, request: Request, ticket: Ticket) -> Response {
+  Silence.reset()
   Policy { timing, max_tickets, .. } = policy.current()
   ticket_limit = if is_memory_half_full() { 0 } else { max_tickets }
   pace = portal.current_pace()
@@ -71,6 +74,7 @@ fn join(caller: SignedIn<Text>, request: Request, ticket: Ticket) -> Response {
 }
 
 fn check_in(caller: SignedIn<Text>, request: Request, ticket: Ticket) -> Response {
+  Silence.reset()
   timing = policy.current().timing
   pace = portal.current_pace()
   database.write(request, caller, (room, _) => {
@@ -81,6 +85,7 @@ fn check_in(caller: SignedIn<Text>, request: Request, ticket: Ticket) -> Respons
 
 // The gateway asks this before it passes a request on to the step's service.
 fn reach_step(caller: SignedIn<Text>, request: Request, ticket: Ticket, step: Step) -> Response {
+  Silence.reset()
   timing = policy.current().timing
   database.write(request, caller, (room, _) => {
     if not room.reach_step(ticket, step, timing) { fail error.conflict(code: "not_admitted") }
@@ -91,6 +96,7 @@ fn reach_step(caller: SignedIn<Text>, request: Request, ticket: Ticket, step: St
 fn leave(caller: SignedIn<Text>, request: Request, ticket: Ticket) -> Response {
   claim before Room.leave(_, leaver) { leaver == ticket }
 
+  Silence.reset()
   database.write(request, caller, (room, _) => {
     room.leave(ticket)
     http.empty(204)

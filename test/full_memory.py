@@ -50,10 +50,11 @@ def call_for_each(tickets, method, suffix="", status=200):
 
 
 def wait_until_all_are_away():
-    operator = Client(OPERATOR)
+    operator, gateway = Client(OPERATOR), Client(GATEWAY)
     deadline = time.monotonic() + 60
     while operator.call("GET", "/status")["waiting"] > 0:
         assert time.monotonic() < deadline, "the rounds have stopped"
+        gateway.call("POST", "/tickets/nobody/check-in", status=404)  # so that there's no pause
         time.sleep(0.2)
 
 
