@@ -16,6 +16,7 @@ pub data Timing is Json {
   grace_seconds: Seconds = 120,
   start_seconds: Seconds = 60,  // how long it may take to act on being admitted
   idle_seconds: Seconds = 900,  // how long a session lasts with no sign of life
+  stall_seconds: Seconds = 3600,  // how long after a step call a check-in is still a sign of life
 }
   where idle_seconds >= 2 * check_in_seconds + grace_seconds,
     "idle_seconds must cover two check-ins and the grace period"

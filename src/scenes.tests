@@ -20,7 +20,8 @@ const small_portal = `
 // A portal with space for everyone, and timings that run out in seconds.
 const short_timings = `
   { "timing": {
-    "check_in_seconds": 2, "grace_seconds": 6, "start_seconds": 4, "idle_seconds": 10
+    "check_in_seconds": 2, "grace_seconds": 6, "start_seconds": 4, "idle_seconds": 10,
+    "stall_seconds": 8
   }, "services": {
     "identity": { "capacity": 100, "step_seconds": 10, "target_ms": 500 },
     "form": { "capacity": 100, "step_seconds": 10, "target_ms": 500 },
