@@ -1,0 +1,61 @@
+// Draws what an applicant does after beginning, and judges how long the session lasts from their
+// side, and from that of whoever is waiting for it.
+import ./pace { Pace }
+import ./room { Room, Timing }
+import ./steps { Step, per_step }
+
+type Few = Int where 1 <= it <= 9
+
+type Call = nothing | check_in | join | step(Step)
+
+// The same call, once a second.
+data Spell { call: Call, seconds: Few }
+
+const healthy = Pace {
+  limits: per_step(_ => 9),
+  ceilings: per_step(_ => 9),
+  step_seconds: per_step(_ => 1),
+}
+
+fn pass_second(edit hall: Room, timing: Timing) {
+  hall.tick(silence: 0s, timing)
+  _ = hall.expire(1, timing)
+  hall.admit(1, healthy, silence: 0s, timing)
+}
+
+test "a session lasts while its applicant is active, and check-ins alone don't keep it" (
+  spells: List<Spell>,
+  stall_seconds: Few,
+) {
+  timing = Timing { check_in_seconds: 1, grace_seconds: 2, idle_seconds: 4, stall_seconds }
+  var hall = Room.new()
+  _ = hall.join("ann", timing, max_tickets: 1)
+  pass_second(edit hall, timing)
+  expect hall.reach_step("ann", :form, timing)
+
+  var since_step = 0, since_call = 0
+  for spell in spells {
+    for _ in 0..spell.seconds {
+      pass_second(edit hall, timing)
+      since_step += 1
+      since_call += 1
+      if Step.all.all(step => hall.count(:applying(step)) == 0) {
+        expect since_step > stall_seconds or since_call > timing.idle_seconds
+        return
+      }
+
+      expect since_step <= stall_seconds + timing.idle_seconds
+      match spell.call {
+        :nothing => continue
+        :check_in => expect hall.check_in("ann", timing)?.stage.has_session() == true
+        :join => expect hall.join("ann", timing, max_tickets: 1).stage.has_session()
+        :step(step) => {
+          expect hall.reach_step("ann", step, timing)
+          since_step = 0
+        }
+      }
+
+      since_call = 0
+    }
+  }
+}
