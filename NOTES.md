@@ -1,16 +1,17 @@
 # Notes
 
 ## Open questions
-- **Does an open tab count as "actively applying"?** Once a session has begun, check-ins alone keep it for ever, so enough forgotten tabs stop the line, and one stops a drain from ending. The gateway has to stop checking in for them. The alternative is a longest time for each step, which could throw out someone slow.
+None.
 
 ## Rules that must always hold
 1. Nobody who arrived after me is admitted while I'm present and still waiting.
-2. If I reconnect within the grace period, I still have my place or session, unless I've let my time to begin go by. The worker's own downtime never counts against me.
+2. If I reconnect within the grace period, I still have my place or session, unless I've let my time to begin go by, or have begun and then gone more than `stall_seconds` without a step call. The worker's own downtime never counts against me.
 3. My ticket never holds two places or sessions.
-4. While I'm actively applying, I'm never thrown out, however far the limit is lowered.
+4. If I've made a step call within `stall_seconds` and been heard from within `idle_seconds`, I'm actively applying, and I'm never thrown out, however far the limit is lowered.
 5. Nobody is admitted into capacity that I'm predicted to need for a later step.
 6. Once a drain begins, nobody joins or is admitted, and I can still finish my application.
 7. However long a pause lasts, it takes no time from my place or session, and nobody is admitted during it.
+8. Check-ins alone never hold a begun session for more than `stall_seconds` plus `idle_seconds` after its last step call, under unchanged timings.
 
 ## Other rules that a user would notice
 - A drain stops admissions as well as joins, so the "current applicants" who finish are those already admitted. Those waiting keep their places while they check in, in case the line reopens.
@@ -23,7 +24,8 @@
 - A restart with shorter timings brings no deadline forward, even for those who then check in. Returning from being away, or taking a first step, starts a new deadline by the current timings.
 - A ticket that has left or lapsed may join again, at the back.
 - A session that hasn't begun counts as load on the identity service, so many no-shows slow the line.
-- Steps may come in any order, and a session has no greatest length.
+- Steps may come in any order, and a session that keeps making step calls has no greatest length.
+- `expires_in_seconds` is on the room's clock, so a pause or downtime makes the session last longer than it said. It's never negative: a call that comes between a session's last second and its removal, in the same round, is told 0.
 - `ahead` counts only those who are present, so it can grow when someone reconnects.
 - An estimate assumes that the portal runs at its ceilings, so it errs on the short side, and by more while a service is slow. It's null during a drain, an outage or a limit of 0.
 - A service that's slow even when idle still gets one applicant at a time.

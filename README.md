@@ -22,9 +22,11 @@ The portal's gateway gives each applicant a ticket, which is one segment of a pa
 | Call | What it does |
 |-|-|
 | `PUT /tickets/T` | Joins the line, or checks in if T is already here. A newcomer may get 409 `line_closed` or `line_full` |
-| `POST /tickets/T/check-in` | Keeps the place or session. The reply's `state` is `waiting` or `admitted`, and `check_in_seconds` says when to call again. 404 if T holds nothing |
+| `POST /tickets/T/check-in` | Keeps the place or session. The reply's `state` is `waiting` or `admitted`, and `check_in_seconds` says when to call again. With `admitted`, `expires_in_seconds` is the time from now to the last second for which the session is held if no further call comes, so that its applicant can be warned. 404 if T holds nothing |
 | `POST /tickets/T/steps/S` | Records that T is on `identity`, `form` or `upload`. Call it before passing a request on to that service: 204 means go ahead, and 409 `not_admitted` means don't |
 | `DELETE /tickets/T` | Finishes or leaves |
+
+An open tab alone doesn't keep a session. **The gateway should make a step call whenever the applicant does something,** such as saving a page or answering "I'm still here". Each one renews the session and starts `stall_seconds` again, even if it's for the same step.
 
 An operator's token can also make these, and a token that's in both lists is an operator's. `GET /healthz` needs no token.
 
@@ -53,6 +55,7 @@ It's read at startup, and config.json is an example.
 | `timing.grace_seconds` | 120 | How long they can be away and keep their place |
 | `timing.start_seconds` | 60 | An unused session lasts this much longer than the place would have. As many check-ins as it takes to fill this time (4 by default) renew it as they would a place, and later ones don't, so it can then lapse even within a grace period |
 | `timing.idle_seconds` | 900 | How long a session that has begun lasts with no check-in or step |
+| `timing.stall_seconds` | 3,600 | How long after its last step call a check-in or repeated join still renews a begun session. A later one answers `admitted` but moves no deadline, so the session runs out, even within a grace period. Sessions saved before this setting existed count from the upgrade |
 | `max_tickets` | 200,000 | How many places and sessions there may be. The line is also full while half of the memory limit (`STET_MEMORY`, or else the container's or the machine's) is in use |
 
 On four cores it answered 15,000 to 25,000 calls a second, and held a million short tickets in 160 MB. The longest take 1.5 KB each. If you raise `max_tickets`, raise `check_in_seconds` in proportion.
@@ -82,7 +85,7 @@ These take the store and its indexes on trust. Times are on the room's clock, wh
 
 **Of each action:**
 
-- A check-in restores a place that's still held, and renews a session, though an unused one only as often as `start_seconds` allows. Joining again does the same. A join is refused only to a newcomer, and only if the line is closed or full. Anyone with a session can move between steps, even during a drain. Leaving removes that ticket. None of these touches another ticket.
+- A check-in restores a place that's still held, and renews a session, though an unused one only as often as `start_seconds` allows, and a begun one only within `stall_seconds` of its last step call. Joining again does the same. Neither can extend a begun session to more than `stall_seconds` plus `idle_seconds` after that call. Every step call renews the session and starts that count again, and no other route or job can make one. A join is refused only to a newcomer, and only if the line is closed or full. Anyone with a session can move between steps, even during a drain. Leaving removes that ticket. None of these touches another ticket.
 - Expiry marks someone who was waiting as away, with the whole grace period to come, and removes anyone else who is overdue. Unless it fills its batch, it leaves nobody overdue. A tick adds a second unless the room is empty or paused.
 - Given how long the gateway has been silent, the room is paused just when the rule above says, and then neither a tick nor admission changes anything.
 - If admission lets anyone in, then every service's limit covers its forecast for all of the sessions, old and new. It only leaves someone waiting during a drain or a pause, after a full batch, or if one more would break a service's limit or the operator's.
@@ -96,7 +99,8 @@ These take the store and its indexes on trust. Times are on the room's clock, wh
 - The round: that it comes once a second, stands still during downtime, expires every batch before it admits, and uses the latest limits. So it's only tested that "marked present" means recently heard from, in real time.
 - Which calls end the gateway's silence, and that the round and `/status` are told its true length.
 - That the forecast resembles what a crowd really does. It assumes a steady flow at the configured `step_seconds`, and is tried on a simulated opening day.
-- That the routes pass on the right ticket, step and settings, and their replies, including `ahead` and the estimates.
+- That the routes pass on the right ticket, step and settings, and their replies, including `ahead`, `expires_in_seconds` and the estimates.
+- That sessions in older data get the whole of `stall_seconds`.
 - That newcomers leave enough memory for everyone else to reconnect.
 - The probes, the ceiling, sign-in, and that places, sessions, the operator's limit and a drain survive a crash.
 

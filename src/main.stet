@@ -21,6 +21,9 @@ import ./tickets
 // No other route or job can pass off an eviction as someone's leaving.
 claim never uses Room.leave except [tickets.leave]
 
+// Nor can one pass off a check-in as a step.
+claim never uses Room.reach_step except [tickets.reach_step]
+
 // Admits waiting applicants at the pace that the portal can bear.
 data Options is cli.Cli {
   config: cli.File,  // the timing and each service's capacity, in JSON

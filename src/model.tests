@@ -17,7 +17,13 @@ import ./room { Refusal, Timing, database }
 import ./rounds { run_round }
 import ./steps { PerStep, Step }
 
-const timing = Timing { check_in_seconds: 1, grace_seconds: 3, start_seconds: 2, idle_seconds: 6 }
+const timing = Timing {
+  check_in_seconds: 1,
+  grace_seconds: 3,
+  start_seconds: 2,
+  idle_seconds: 6,
+  stall_seconds: 3,
+}
 
 // Uploads take so long that each session needs one of that service's two seats.
 const services = PerStep {
@@ -55,6 +61,7 @@ data Person {
   is_admitted: Bool = false,
   times_told: Int = 0,
   step: Step? = none,
+  on_step_for: Int = 0,  // since their last step call
 }
 
 fn Person.is_present_in_line(self) -> Bool { not @is_admitted and @silent_for <= 2 }
@@ -74,8 +81,10 @@ data Model {
 
 fn Model.hear_from(edit self, name: Str) -> Bool {
   edit person = @people.first_where(it => it.name == name) else return false
-  if not person.is_admitted or person.step is not none {
+  if not person.is_admitted {
     person.silent_for = 0
+  } else if person.step is not none {
+    if person.on_step_for <= 3 { person.silent_for = 0 }
   } else {
     // The first two give back all but the two seconds for beginning.
     person.times_told += 1
@@ -94,6 +103,7 @@ fn Model.join(edit self, name: Str) -> Bool {
 fn Model.reach(edit self, name: Str, step: Step) -> Bool {
   edit person = @people.first_where(it => it.name == name and it.is_admitted) else return false
   person.step = step
+  person.on_step_for = 0
   person.silent_for = 0
   true
 }
@@ -102,7 +112,11 @@ fn Model.pass_second(edit self, batch: SmallBatch) {
   @no_calls_for += 1
   if @no_calls_for > 1 and @people.count(it => not it.is_admitted) >= 20 { return }
 
-  for edit person in @people { person.silent_for += 1 }
+  for edit person in @people {
+    person.silent_for += 1
+    person.on_step_for += 1
+  }
+
   @people.retain(person => person.silent_for <= person.longest_silence())
 
   var free = if @is_draining { 0 } else { @seats - @people.count(it => it.is_admitted) }
@@ -142,7 +156,12 @@ fn check_in_both(edit model: Model, name: Str) {
 
   applicant = found else return
   at = model.people.find_where(it => it.name == name) else panic("they were just heard from")
-  expect applicant.stage.has_session() == model.people[at].is_admitted
+  person = model.people[at]
+  expect applicant.stage.has_session() == person.is_admitted
+  if person.is_admitted {
+    expect database.state().seconds_left(applicant) == person.longest_silence() - person.silent_for
+  }
+
   expect database.state().count_ahead(applicant)
     == model.people[..at].count(it => it.is_present_in_line())
 }

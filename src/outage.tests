@@ -166,3 +166,14 @@ test "nobody is admitted by a round that a slow disk has held up until a pause" 
     expect is_paused() and status().int_at("sessions") == 0
   })
 }
+
+test "a pause takes nothing from the time since a step call" {
+  with_short_timings(() => {
+    line_up(21)
+    set_limit(1)
+    wait(1100ms)
+    expect reach("t1", "form") == 204
+    wait(60s)
+    expect check_in("t1").int_at("expires_in_seconds") == 10
+  })
+}

@@ -14,8 +14,8 @@ pub type Ticket = Text where 1 <= it.size <= 256
 pub data Timing is Json {
   check_in_seconds: Seconds = 15,
   grace_seconds: Seconds = 120,
-  start_seconds: Seconds = 60,  // how long it may take to act on being admitted
-  idle_seconds: Seconds = 900,  // how long a session lasts with no sign of life
+  start_seconds: Seconds = 60,    // how long it may take to act on being admitted
+  idle_seconds: Seconds = 900,    // how long a session lasts with no sign of life
   stall_seconds: Seconds = 3600,  // how long after a step call a check-in is still a sign of life
 }
   where idle_seconds >= 2 * check_in_seconds + grace_seconds,
@@ -48,8 +48,9 @@ pub fn Stage.has_session(self) -> Bool { self is :admitted | :applying(_) }
 pub data Applicant {
   number: Int,  // Numbers are given out in order of arrival.
   stage: Stage,
-  deadline: Int,       // The last second on the room's clock for which this stage is held.
-  reminders: Int = 0,  // The check-ins that renewed their session before they began.
+  deadline: Int,          // The last second on the room's clock for which this stage is held.
+  reminders: Int = 0,     // The check-ins that renewed their session before they began.
+  last_step_at: Int = 0,  // When they last made a step call, on the room's `step_clock`.
 }
 
 // The timing may have been shortened by a restart, which takes back no time that was promised.
@@ -81,6 +82,10 @@ pub type Room {
   // The seconds for which the room has been working. Unlike the machine's clock, it stands still
   // while the worker is down or the room is paused, when nobody can check in.
   clock: Int = 0,
+
+  // This moves with `clock`, but in data from before steps were timed, it starts at the upgrade. So
+  // do those sessions, whose `last_step_at` is 0, and which thus get the whole of `stall_seconds`.
+  step_clock: Int = 0,
 
   // The operator's controls. They only affect who gets in, and never who stays.
   pub readonly max_sessions: Headcount? = none,
@@ -126,8 +131,13 @@ pub fn Room.count_ahead(self, applicant: Applicant) -> Size {
   @applicants.all_by(it => it.line).before(applicant.number).count()
 }
 
-// What a check-in at `clock` makes of someone who is already here.
-spec fn Applicant.is_renewal_of(self, was: Applicant, clock: Int, timing: Timing) -> Bool {
+// Returns how long until the last second of their stage. That can have passed just now, if the
+// round has ticked but hasn't yet come to them.
+pub fn Room.seconds_left(self, applicant: Applicant) -> Int { max(applicant.deadline - @clock, 0) }
+
+// What a check-in at `room`'s time makes of someone who is already here.
+spec fn Applicant.is_renewal_of(self, was: Applicant, room: Room, timing: Timing) -> Bool {
+  clock = room.clock
   present_until = clock + 2 * timing.check_in_seconds
   match was.stage {
     :waiting => @stage is :waiting and @deadline == max(was.deadline, present_until)
@@ -139,9 +149,23 @@ spec fn Applicant.is_renewal_of(self, was: Applicant, clock: Int, timing: Timing
     } else {
       self == was
     }
-    :applying(_) =>
-      @stage == was.stage and @deadline == max(was.deadline, clock + timing.idle_seconds)
+    :applying(_) => if room.step_clock <= was.last_step_at + timing.stall_seconds {
+      @stage == was.stage
+        and @deadline == max(was.deadline, clock + timing.idle_seconds)
+        and @last_step_at == was.last_step_at
+    } else {
+      self == was
+    }
   }
+}
+
+// Whether the ticket has a begun session that would outlast its last step call by more than a
+// forgotten tab may.
+spec fn Room.is_held_too_long(self, ticket: Str, timing: Timing) -> Bool {
+  @holder(ticket) is some(applicant)
+    and applicant.stage is :applying(_)
+    and (@step_clock - applicant.last_step_at) + (applicant.deadline - @clock)
+      > timing.stall_seconds + timing.idle_seconds
 }
 
 // Puts a new ticket at the back of the line. For one that's already here, it's just a check-in.
@@ -153,10 +177,11 @@ pub fn Room.join(edit self, ticket: Str, timing: Timing, max_tickets: Headcount)
   claim if succeeds {
     match (old self).holder(ticket) {
       none => result.stage is :waiting and result.deadline == @clock + 2 * timing.check_in_seconds
-      some(was) => result.is_renewal_of(was, @clock, timing)
+      some(was) => result.is_renewal_of(was, self, timing)
     }
   }
 
+  claim if @is_held_too_long(ticket, timing) { (old self).is_held_too_long(ticket, timing) }
   claim @applicants.differs_only_at(old @applicants, ticket)
 
   if @check_in(ticket, timing) is some(known) { return known }
@@ -175,8 +200,10 @@ pub fn Room.check_in(edit self, ticket: Str, timing: Timing) -> Applicant? {
   claim result == @holder(ticket) and @applicants.differs_only_at(old @applicants, ticket)
   claim result?.number == (old self).holder(ticket)?.number
   claim if (old self).holder(ticket) is some(was) and result is some(now) {
-    now.is_renewal_of(was, @clock, timing)
+    now.is_renewal_of(was, self, timing)
   }
+
+  claim if @is_held_too_long(ticket, timing) { (old self).is_held_too_long(ticket, timing) }
 
   var applicant = try @applicants.get(ticket)
   match applicant.stage {
@@ -190,7 +217,9 @@ pub fn Room.check_in(edit self, ticket: Str, timing: Timing) -> Applicant? {
       applicant.reminders += 1
       applicant.hold_until(@clock + timing.presence_seconds() + timing.grace_seconds)
     }
-    :applying(_) => applicant.hold_until(@clock + timing.idle_seconds)
+    :applying(_) => if @step_clock - applicant.last_step_at <= timing.stall_seconds {
+      applicant.hold_until(@clock + timing.idle_seconds)
+    }
   }
 
   @applicants.put(ticket, applicant)
@@ -206,6 +235,7 @@ pub fn Room.reach_step(edit self, ticket: Str, step: Step, timing: Timing) -> Bo
     (old self).holder(ticket) is some(was)
       and @holder(ticket) is some(now)
       and now.stage == :applying(step)
+      and now.last_step_at == @step_clock
       and now.deadline == if was.stage is :admitted { renewed } else { max(was.deadline, renewed) }
   } else {
     identical(self, old self)
@@ -220,6 +250,7 @@ pub fn Room.reach_step(edit self, ticket: Str, step: Step, timing: Timing) -> Bo
   if applicant.stage is :admitted { applicant.deadline = @clock }
 
   applicant.stage = :applying(step)
+  applicant.last_step_at = @step_clock
   applicant.hold_until(@clock + timing.idle_seconds)
   @applicants.put(ticket, applicant)
   true
@@ -254,9 +285,13 @@ pub fn Room.tick(edit self, silence: Duration, timing: Timing) {
   claim @clock
     == old @clock
       + if @applicants.size() == 0 or (old self).is_paused(silence, timing) { 0 } else { 1 }
-  claim identical(self, Room { ..old self, clock: @clock })
+  claim @step_clock - old @step_clock == @clock - old @clock
+  claim identical(self, Room { ..old self, clock: @clock, step_clock: @step_clock })
 
-  if @applicants.size() > 0 and not @is_paused(silence, timing) { @clock += 1 }
+  if @applicants.size() == 0 or @is_paused(silence, timing) { return }
+
+  @clock += 1
+  @step_clock += 1
 }
 
 spec fn Room.is_overdue(self, ticket: Str) -> Bool {

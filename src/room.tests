@@ -113,14 +113,23 @@ test "someone who falls silent in line isn't removed without a grace period" {
 
 test "the clock moves only forward, by a second, in a change that touches no applicant" {
   clock = each(9..=12)
-  expect is_allowed(Room { clock: 10 }, Room { clock }) == (clock is 10 | 11)
+  expect is_allowed(Room { clock: 10 }, Room { clock, step_clock: clock - 10 })
+    == (clock is 10 | 11)
 
   before = Room {}
   var after = copy before
   after.clock = each(0, 1)
+  after.step_clock = after.clock
   after.last_number = 1
   after.applicants.put("ann", ann_at(:waiting))
   expect is_allowed(before, after) == (after.clock == 0)
+}
+
+test "the step clock moves with the clock" {
+  clock = each(10, 11)
+  step_clock = each(2..=5)
+  expect is_allowed(Room { clock: 10, step_clock: 3 }, Room { clock, step_clock })
+    == (step_clock == clock - 7)
 }
 
 test "no deadline is brought forward" {
@@ -154,4 +163,21 @@ test "a shorter timing takes back no time that was promised" {
   hall.applicants.put("ann", ann)
   _ = hall.reach_step("ann", :form, shorter)
   expect hall.check_in("ann", shorter) == ann
+}
+
+// Such data has neither `step_clock` nor `last_step_at`, so both take their defaults.
+test "a session from before steps were timed gets the whole of stall_seconds" {
+  timing = Timing { check_in_seconds: 1, grace_seconds: 1, idle_seconds: 10, stall_seconds: 8 }
+  var hall = Room { last_number: 1, clock: 5000 }
+  hall.applicants.put("ann", Applicant { number: 1, stage: :applying(:form), deadline: 5010 })
+  for _ in 0..12 {
+    hall.tick(silence: 0s, timing)
+    _ = hall.check_in("ann", timing)
+  }
+
+  expect hall.applicants.get("ann")?.deadline == 5000 + 8 + 10
+}
+
+test "a session that the round is about to remove has no time left, and never less" {
+  expect Room { clock: 11 }.seconds_left(ann_at(:applying(:form))) == 0
 }

@@ -98,6 +98,12 @@ pub Room is saved_state.Stored {
     )
     proved require kept_clock
 
+    kept_step_clock = tx.keeps_rule(
+      "the step clock moves with the clock",
+      after.step_clock == before.step_clock + if after.clock == before.clock { 0 } else { 1 },
+    )
+    proved require kept_step_clock
+
     kept_deadlines = tx.keeps_rule(
       "no deadline is brought forward, except that a return or a first step starts a new one",
       after.applicants.all_changes(before.applicants, (_, was, now) => {

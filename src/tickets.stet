@@ -33,12 +33,15 @@ data Place {
 
 Place is Json { writes_null = true }
 
-data Session { number: Int, check_in_seconds: Int }
+data Session { number: Int, check_in_seconds: Int, expires_in_seconds: Int }
 
 fn standing(room: Room, applicant: Applicant, pace: Pace, timing: Timing) -> Standing {
   number = applicant.number
   check_in_seconds = timing.check_in_seconds
-  if applicant.stage.has_session() { return :admitted(Session { number, check_in_seconds }) }
+  if applicant.stage.has_session() {
+    expires_in_seconds = room.seconds_left(applicant)
+    return :admitted(Session { number, check_in_seconds, expires_in_seconds })
+  }
 
   ahead = room.count_ahead(applicant)
   estimate_seconds = room.estimate_seconds(ahead, pace)
