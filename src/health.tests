@@ -1,6 +1,6 @@
 // Scenes about what `GET /healthz` says.
-import server/scenarios { anonymous, set_disk_fault, wait }
-import ./scenes { check_in, join, set_limit, with_short_timings }
+import server/scenarios { DiskFault, anonymous, consistently, set_disk_fault, set_peer, wait }
+import ./scenes { check_in, join, olga, reach, set_limit, with_short_timings }
 
 with scenarios
 
@@ -23,5 +23,65 @@ test "the worker is unhealthy while check-ins can't be saved, and they cost nobo
     set_disk_fault(:ok)
     wait(5s)
     expect healthz() == 200 and check_in("ann").int_at("number") == 1
+  })
+}
+
+// In several of these, the rounds have nothing to save.
+type Situation = empty | waiting | applying | paused | drained | portal_down
+
+fn arrange(situation: Situation) {
+  match situation {
+    :empty => {}
+    :waiting => {
+      set_limit(0)
+      _ = join("ann")
+    }
+    :applying => {
+      _ = join("ann")
+      wait(2s)
+      expect reach("ann", "form") == 204
+    }
+    :paused => {
+      set_limit(0)
+      for number in 1..=20 { _ = join("t{number}") }
+      wait(3s)
+    }
+    :drained => expect olga().put("/drain", "").status() == 204
+    :portal_down => {
+      set_peer("form", :down)
+      wait(6s)
+    }
+  }
+}
+
+type Trouble = full | failing | hanging
+type Seconds = Int where 1 <= it <= 60
+type Milliseconds = Int where 0 <= it <= 1000
+
+test "health follows the disk within 5 seconds, whatever the room is doing, and with no calls" (
+  situation: Situation,
+  trouble: Trouble,
+  begins_after: Milliseconds,
+  lasts: Seconds,
+) {
+  set_time_limit(120s)
+  with_short_timings(() => {
+    arrange(situation)
+    expect consistently(2s, () => healthz() == 200)
+
+    wait(Duration.from_ms(begins_after))
+    fault: DiskFault = match trouble {
+      :full => :full
+      :failing => :error
+      :hanging => :slow(Duration.from_seconds(6 + lasts))
+    }
+
+    set_disk_fault(fault, optional: true)
+    wait(5s)
+    expect consistently(Duration.from_seconds(lasts), () => healthz() == 503)
+
+    set_disk_fault(:ok)
+    wait(5s)
+    expect consistently(2s, () => healthz() == 200)
   })
 }
