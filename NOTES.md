@@ -32,4 +32,5 @@ None.
 - A restart with too little memory for the saved line can make the worker refuse reconnections.
 - At most 1,000 people are admitted in a second.
 - The operator's limit and a drain survive a restart. What the probes have learned doesn't: each limit starts again at half its capacity.
+- The worker saves a heartbeat once a second, even when the room is empty. `/healthz` says 503 if none has been saved for 4 seconds, and for 3 seconds after a heartbeat or a call for a ticket couldn't be saved, even for lack of memory.
 - The worker keeps running once it's drained. SIGTERM stops it without a drain.

@@ -28,13 +28,15 @@ The portal's gateway gives each applicant a ticket, which is one segment of a pa
 
 An open tab alone doesn't keep a session. **The gateway should make a step call whenever the applicant does something,** such as saving a page or answering "I'm still here". Each one renews the session and starts `stall_seconds` again, even if it's for the same step.
 
-An operator's token can also make these, and a token that's in both lists is an operator's. `GET /healthz` needs no token.
+An operator's token can also make these, and a token that's in both lists is an operator's.
 
 | Call | What it does |
 |-|-|
 | `GET /status` | Shows whether the line is `open`, `draining` or `drained`, whether it `is_paused`, its counts, and each service's response time, limit, load and forecast |
 | `PUT /limit`, `DELETE /limit` | Sets a limit on sessions, as in `{"max_sessions":500}`, or lifts it |
 | `PUT /drain`, `DELETE /drain` | Stops joins and admissions while those admitted finish, or reopens the line |
+
+`GET /healthz` needs no token. It says 503 within 5 seconds if the disk fails or hangs, and 200 within 5 seconds of its recovery, even if nobody calls. A failed probe, a drain or a pause doesn't make it unhealthy.
 
 ## When the gateway is down
 
@@ -102,6 +104,6 @@ These take the store and its indexes on trust. Times are on the room's clock, wh
 - That the routes pass on the right ticket, step and settings, and their replies, including `ahead`, `expires_in_seconds` and the estimates.
 - That sessions in older data get the whole of `stall_seconds`.
 - That newcomers leave enough memory for everyone else to reconnect.
-- The probes, the ceiling, sign-in, and that places, sessions, the operator's limit and a drain survive a crash.
+- The probes, the ceiling, `/healthz`, sign-in, and that places, sessions, the operator's limit and a drain survive a crash.
 
 The tests include a plain model that's compared with the real store and rounds, thousands of applicants dropped at once, and the whole worker under disk and network faults and short of memory.

@@ -62,26 +62,54 @@ test "health follows the disk within 5 seconds, whatever the room is doing, and 
   situation: Situation,
   trouble: Trouble,
   begins_after: Milliseconds,
-  lasts: Seconds,
+  seconds: Seconds,
 ) {
   set_time_limit(120s)
+
+  // A hang is one slow sync. The fake disk can't end one early, so it mustn't last the 30 seconds
+  // after which a second may begin.
+  lasts = 5s + Duration.from_seconds(if trouble is :hanging { min(seconds, 20) } else { seconds })
+  fault: DiskFault = match trouble {
+    :full => :full
+    :failing => :error
+    :hanging => :slow(lasts + 1s)
+  }
+
   with_short_timings(() => {
     arrange(situation)
     expect consistently(2s, () => healthz() == 200)
 
     wait(Duration.from_ms(begins_after))
-    fault: DiskFault = match trouble {
-      :full => :full
-      :failing => :error
-      :hanging => :slow(Duration.from_seconds(6 + lasts))
-    }
-
     set_disk_fault(fault, optional: true)
+    ends = Clock.monotonic() + lasts
     wait(5s)
-    expect consistently(Duration.from_seconds(lasts), () => healthz() == 503)
+    while Clock.monotonic() < ends {
+      expect healthz() == 503
+      wait(400ms)
+    }
 
     set_disk_fault(:ok)
     wait(5s)
+    expect consistently(2s, () => healthz() == 200)
+  })
+}
+
+// A nearly full disk can do this, by taking small writes and refusing larger ones.
+test "the worker is unhealthy while calls can't be saved, even if its own changes can" {
+  with_short_timings(() => {
+    for _ in 0..10 {
+      set_disk_fault(:error)
+      expect join("ann").status() == 503
+      set_disk_fault(:ok)
+      wait(2s)
+      expect healthz() == 503
+    }
+
+    wait(3s)
+    expect healthz() == 200
+
+    // A refusal isn't a failure to save.
+    expect check_in("nobody").status() == 404 and reach("nobody", "form") == 409
     expect consistently(2s, () => healthz() == 200)
   })
 }

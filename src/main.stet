@@ -10,6 +10,7 @@ import server/config
 import server/http
 import server/saved_state
 import ./gateway { Silence, Stopwatch }
+import ./health { Health, Verdict }
 import ./operator
 import ./policy { Policy }
 import ./portal { Gauges, Panel }
@@ -54,9 +55,10 @@ fn Callers.sign_in(self, request: http.SignInRequest) -> auth.SignIn<Text> {
 fn add_routes(edit router: http.Router<Text>, urls: PerStep<Url>) {
   router.background(() => portal.watch(urls))
   router.background(() => rounds.run(policy.current().timing))
+  router.background(() => health.watch())
   tickets.add_routes(edit router)
   operator.add_routes(edit router)
-  router.health("/healthz", () => true)
+  router.health("/healthz", () => Health.is_good())
 }
 
 fn serve(host: Host, port: net.Port, callers: Callers, urls: PerStep<Url>) {
@@ -88,7 +90,8 @@ fn main() {
   with saved_state.Store = database.open(store_options),
       settings.Given = settings.give(configured),
       Gauges = Panel(configured.services),
-      Silence = Stopwatch() {
+      Silence = Stopwatch(),
+      Health = Verdict() {
     cores.each(config.core_count(port), _ => serve(host, port, callers, urls))
   }
 }

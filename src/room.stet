@@ -87,6 +87,9 @@ pub type Room {
   // do those sessions, whose `last_step_at` is 0, and which thus get the whole of `stall_seconds`.
   step_clock: Int = 0,
 
+  // This gives the health check something to save, since a change that edits nothing isn't written.
+  heartbeats: Int = 0,
+
   // The operator's controls. They only affect who gets in, and never who stays.
   pub readonly max_sessions: Headcount? = none,
   pub readonly is_draining: Bool = false,
@@ -266,6 +269,7 @@ pub fn Room.leave(edit self, ticket: Str) {
 
 pub fn Room.set_limit(edit self, max_sessions: Headcount?) { @max_sessions = max_sessions }
 pub fn Room.set_draining(edit self, is_draining: Bool) { @is_draining = is_draining }
+pub fn Room.count_heartbeat(edit self) { @heartbeats += 1 }
 
 // A shorter line that falls silent may just have left.
 const min_paused_line = 20
@@ -280,7 +284,7 @@ pub fn Room.is_paused(self, silence: Duration, timing: Timing) -> Bool {
     and @count(:waiting) + @count(:away) >= min_paused_line
 }
 
-// An empty room has nothing to time, so it spares the disk.
+// An empty room has nothing to time.
 pub fn Room.tick(edit self, silence: Duration, timing: Timing) {
   claim @clock
     == old @clock

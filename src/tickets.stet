@@ -1,11 +1,12 @@
-// The routes that the portal's gateway calls for each applicant. Each ends the silence before it
-// writes, so that a call counts even if it's refused or can't be saved.
+// The routes that the portal's gateway calls for each applicant.
 import error
 import json { Json }
 import runtime
 import server/http { Request, Response, SignedIn }
+import server/saved_state { Edit }
 import server/verbs { Verbs }
 import ./gateway { Silence }
+import ./health { Health }
 import ./pace { Pace }
 import ./policy { Policy }
 import ./portal
@@ -17,6 +18,20 @@ pub fn add_routes(edit router: http.Router<Text>) {
   router.write("POST /tickets/:ticket/check-in", check_in)
   router.write("POST /tickets/:ticket/steps/:step", reach_step)
   router.write("DELETE /tickets/:ticket", leave)
+}
+
+// Every route here makes its change through this. A call ends the gateway's silence even if it's
+// refused or can't be saved.
+inline fn write(
+  request: Request,
+  caller: SignedIn<Text>,
+  change: Edit<Room, Response>,
+) -> Response {
+  Silence.reset()
+  database.write(request, caller, change) catch e {
+    if e.status >= 500 { Health.record_failure() }
+    fail e
+  }
 }
 
 // What an applicant is told.
@@ -63,11 +78,10 @@ fn is_memory_half_full() -> Bool {
 }
 
 fn join(caller: SignedIn<Text>, request: Request, ticket: Ticket) -> Response {
-  Silence.reset()
   Policy { timing, max_tickets, .. } = policy.current()
   ticket_limit = if is_memory_half_full() { 0 } else { max_tickets }
   pace = portal.current_pace()
-  database.write(request, caller, (room, _) => {
+  write(request, caller, (room, _) => {
     applicant = room.join(ticket, timing, ticket_limit) catch refusal {
       fail error.conflict(code: "{refusal}")
     }
@@ -77,10 +91,9 @@ fn join(caller: SignedIn<Text>, request: Request, ticket: Ticket) -> Response {
 }
 
 fn check_in(caller: SignedIn<Text>, request: Request, ticket: Ticket) -> Response {
-  Silence.reset()
   timing = policy.current().timing
   pace = portal.current_pace()
-  database.write(request, caller, (room, _) => {
+  write(request, caller, (room, _) => {
     applicant = error.found(room.check_in(ticket, timing))
     http.json_of(200, standing(room, applicant, pace, timing))
   })
@@ -88,9 +101,8 @@ fn check_in(caller: SignedIn<Text>, request: Request, ticket: Ticket) -> Respons
 
 // The gateway asks this before it passes a request on to the step's service.
 fn reach_step(caller: SignedIn<Text>, request: Request, ticket: Ticket, step: Step) -> Response {
-  Silence.reset()
   timing = policy.current().timing
-  database.write(request, caller, (room, _) => {
+  write(request, caller, (room, _) => {
     if not room.reach_step(ticket, step, timing) { fail error.conflict(code: "not_admitted") }
     http.empty(204)
   })
@@ -99,8 +111,7 @@ fn reach_step(caller: SignedIn<Text>, request: Request, ticket: Ticket, step: St
 fn leave(caller: SignedIn<Text>, request: Request, ticket: Ticket) -> Response {
   claim before Room.leave(_, leaver) { leaver == ticket }
 
-  Silence.reset()
-  database.write(request, caller, (room, _) => {
+  write(request, caller, (room, _) => {
     room.leave(ticket)
     http.empty(204)
   })
