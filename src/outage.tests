@@ -1,7 +1,9 @@
 // Scenes in which the gateway falls silent.
+import tasks
 import server/scenarios { anonymous, kill, move_clock, set_disk_fault, start, stored_rows, wait }
 import ./scenes {
-  check_in, gateway, join, leave, olga, reach, set_limit, status, with_short_timings,
+  admitted_among, check_in, gateway, join, leave, olga, reach, set_limit, status,
+  with_short_timings,
 }
 
 with scenarios
@@ -175,5 +177,21 @@ test "a pause takes nothing from the time since a step call" {
     expect reach("t1", "form") == 204
     wait(60s)
     expect check_in("t1").int_at("expires_in_seconds") == 10
+  })
+}
+
+test "calls that end a pause together, as a round comes, all find their places" {
+  with_short_timings(() => {
+    line_up(20)
+    wait(20s)
+    set_limit(2)
+    numbers = simulate(only: [], () => tasks.map_index(4, at => {
+      wait(500ms * (at / 2 + 1))
+      check_in("t{20 - at}").int_at("number")
+    }))
+
+    expect numbers == [20, 19, 18, 17]
+    wait(1s)
+    expect admitted_among(["t1", "t2", "t3", "t20"]) == "t1 t2"
   })
 }
