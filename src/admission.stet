@@ -5,15 +5,15 @@ part of room
 fn Room.allowance(self, wanted: Size) -> Size {
   if @is_draining { return 0 }
   limit = @max_sessions else return wanted
-  (limit - session_count(@load())).clamp(0, wanted)
+  (limit - @session_count()).clamp(0, wanted)
 }
 
 // Estimates the wait of someone who has `ahead` people before them, or returns none while nobody
 // is being admitted.
-pub fn Room.estimate_seconds(self, ahead: Size, pace: Pace) -> Int? {
+pub fn Room.estimate_seconds(self, ahead: Size, pace: Pace, timing: Timing) -> Int? {
   if @is_draining { return none }
   people = ahead + 1
-  if @allowance(people) == people and pace.can_bear(@load(), people) { return 1 }
+  if @allowance(people) == people and pace.can_bear(@load(timing), people) { return 1 }
   pace.seconds_to_admit(people, @max_sessions)
 }
 
@@ -42,7 +42,15 @@ fn Room.start_session(edit self, ticket: Str, applicant: Applicant, timing: Timi
 
   // They may have just lost their connection, so the session outlasts their grace period.
   deadline = applicant.deadline + timing.grace_seconds + timing.start_seconds
-  @applicants.put(ticket, Applicant { ..applicant, stage: :admitted, deadline, reminders: 0 })
+  session = Applicant {
+    ..applicant,
+    stage: :admitted,
+    deadline,
+    reminders: 0,
+    heard_at: @call_clock,
+  }
+
+  @applicants.put(ticket, session)
 
   // Only this ticket has changed its stage.
   prove every stage: Stage {
@@ -127,7 +135,7 @@ pub fn Room.admit(edit self, batch: Headcount, pace: Pace, silence: Duration, ti
 
   if @is_paused(silence, timing) { return }
 
-  openings = pace.openings(@load(), @allowance(batch))
+  openings = pace.openings(@load(timing), @allowance(batch))
   for done in 0..openings {
     invariant @has_more_sessions(old self, done)
     invariant done > 0 or identical(self, old self)

@@ -209,7 +209,7 @@ fn compare(events: [Event], batch: SmallBatch) {
     expect actual.count(:waiting) + actual.count(:away) == in_line
     for step in Step.all {
       at_step = model.people.count(it => it.is_admitted and (it.step else :identity) == step)
-      expect actual.load().at(step) == at_step
+      expect actual.load(timing).at(step) == at_step
     }
   }
 

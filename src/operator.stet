@@ -59,6 +59,7 @@ data Status {
   waiting: Int,
   away: Int,
   sessions: Int,
+  quiet: Int,
   max_sessions: Headcount?,
   services: PerStep<ServiceStatus>,
 }
@@ -69,18 +70,20 @@ Status is Json { writes_null = true }
 ServiceStatus is Json { writes_null = true }
 
 fn show_status(_: Staff<Text>) -> Status {
+  timing = policy.current().timing
   room = database.state()
   gauges = Gauges.all()
   current = portal.current_pace()
-  load = room.load()
+  load = room.load(timing)
   forecast = current.forecast(load)
-  sessions = session_count(load)
+  sessions = room.session_count()
   Status {
     line: if not room.is_draining { :open } else if sessions > 0 { :draining } else { :drained },
-    is_paused: room.is_paused(Silence.elapsed(), policy.current().timing),
+    is_paused: room.is_paused(Silence.elapsed(), timing),
     waiting: room.count(:waiting),
     away: room.count(:away),
     sessions,
+    quiet: sessions - session_count(load),
     max_sessions: room.max_sessions,
     services: per_step(step => ServiceStatus {
       response_ms: gauges.at(step).response_ms,

@@ -40,13 +40,14 @@ pub fn watch(urls: PerStep<Url>) {
 // Only this task sets the step's gauge.
 fn watch_service(step: Step, url: Url) {
   service = policy.current().services.at(step)
+  timing = policy.current().timing
   while not http.is_stopping() {
     response_ms = probe(url, service)
     if tasks.is_canceled() { return }
     if response_ms is none { logging.warn("a probe failed", [("service", "{step}")]) }
 
     var reading = copy Gauges.all().at(step)
-    reading.record(service, response_ms, database.state().count(:applying(step)))
+    reading.record(service, response_ms, database.state().count_awake(:applying(step), timing))
     Gauges.set(step, reading)
     if tasks.sleep(probe_interval) is not :woke { return }
   }

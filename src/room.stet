@@ -4,7 +4,7 @@ part admission, room_rules
 import json { Json }
 import server/saved_state { Tx }
 import server/store
-import ./pace { Crowd, Load, Pace, session_count }
+import ./pace { Crowd, Load, Pace }
 import ./steps { PerStep, Step }
 import ./units { Headcount, Seconds }
 
@@ -14,12 +14,15 @@ pub type Ticket = Text where 1 <= it.size <= 256
 pub data Timing is Json {
   check_in_seconds: Seconds = 15,
   grace_seconds: Seconds = 120,
-  start_seconds: Seconds = 60,    // how long it may take to act on being admitted
-  idle_seconds: Seconds = 900,    // how long a session lasts with no sign of life
-  stall_seconds: Seconds = 3600,  // how long after a step call a check-in is still a sign of life
+  start_seconds: Seconds = 60,     // how long it may take to act on being admitted
+  idle_seconds: Seconds = 900,     // how long a session lasts with no sign of life
+  stall_seconds: Seconds = 3600,   // how long after a step call a check-in is still a sign of life
+  quiet_seconds: Seconds? = none,  // how long a silent session keeps its reserved capacity
 }
   where idle_seconds >= 2 * check_in_seconds + grace_seconds,
-    "idle_seconds must cover two check-ins and the grace period"
+    "idle_seconds must cover two check-ins and the grace period",
+    if quiet_seconds is some(quiet) { quiet >= 2 * check_in_seconds },
+    "quiet_seconds must cover two check-ins"
 
 // One late check-in doesn't make anyone absent.
 fn Timing.presence_seconds(self) -> Int { 2 * @check_in_seconds }
@@ -51,6 +54,7 @@ pub data Applicant {
   deadline: Int,          // The last second on the room's clock for which this stage is held.
   reminders: Int = 0,     // The check-ins that renewed their session before they began.
   last_step_at: Int = 0,  // When they last made a step call, on the room's `step_clock`.
+  heard_at: Int = 0,      // A session's admission or its last call, on the room's `call_clock`.
 }
 
 // The timing may have been shortened by a restart, which takes back no time that was promised.
@@ -60,6 +64,7 @@ data ApplicantIndexes {
   line: store.Index<Int>,  // the numbers of those who are waiting and present
   deadline: store.Index<Int>,
   stage: store.Index<Text>,
+  heard: store.Index<(Text, Int)>,  // each session's stage, and when it was last heard from
 }
 
 ApplicantIndexes is store.Indexes<Text, Applicant> {
@@ -67,6 +72,9 @@ ApplicantIndexes is store.Indexes<Text, Applicant> {
     if applicant.stage is :waiting { @line.add(applicant.number) }
     @deadline.add(applicant.deadline)
     @stage.add(stage_key(applicant.stage))
+    if applicant.stage.has_session() {
+      @heard.add((stage_key(applicant.stage), applicant.heard_at))
+    }
   }
 }
 
@@ -86,6 +94,10 @@ pub type Room {
   // This moves with `clock`, but in data from before steps were timed, it starts at the upgrade. So
   // do those sessions, whose `last_step_at` is 0, and which thus get the whole of `stall_seconds`.
   step_clock: Int = 0,
+
+  // The same for data from before calls were timed, whose sessions count as heard from at the
+  // upgrade.
+  call_clock: Int = 0,
 
   // This gives the health check something to save, since a change that edits nothing isn't written.
   heartbeats: Int = 0,
@@ -117,15 +129,34 @@ pub fn Room.count(self, stage: Stage) -> Size {
   @applicants.count_by(it => it.stage, stage_key(stage))
 }
 
+pub fn Room.session_count(self) -> Int {
+  @count(:admitted)
+    + @count(:applying(:identity))
+    + @count(:applying(:form))
+    + @count(:applying(:upload))
+}
+
+// Counts the sessions at a stage that aren't quiet. Nobody is ever marked as quiet, so going quiet
+// can't change a session.
+pub fn Room.count_awake(self, stage: Stage, timing: Timing) -> Size {
+  require stage.has_session()
+
+  quiet_seconds = timing.quiet_seconds else return @count(stage)
+  key = stage_key(stage)
+  @applicants.all_by(it => it.heard).under(key).from((key, @call_clock - quiet_seconds)).count()
+}
+
 // Those who haven't begun may reach the identity service at any moment.
-pub fn Room.load(self) -> Load {
-  claim result.identity == @count(:admitted) + @count(:applying(:identity))
-  claim result.form == @count(:applying(:form)) and result.upload == @count(:applying(:upload))
+pub fn Room.load(self, timing: Timing) -> Load {
+  claim result.identity
+    == @count_awake(:admitted, timing) + @count_awake(:applying(:identity), timing)
+  claim result.form == @count_awake(:applying(:form), timing)
+  claim result.upload == @count_awake(:applying(:upload), timing)
 
   PerStep {
-    identity: @count(:admitted) + @count(:applying(:identity)),
-    form: @count(:applying(:form)),
-    upload: @count(:applying(:upload)),
+    identity: @count_awake(:admitted, timing) + @count_awake(:applying(:identity), timing),
+    form: @count_awake(:applying(:form), timing),
+    upload: @count_awake(:applying(:upload), timing),
   }
 }
 
@@ -150,14 +181,14 @@ spec fn Applicant.is_renewal_of(self, was: Applicant, room: Room, timing: Timing
         and @deadline == max(was.deadline, present_until + timing.grace_seconds)
         and @reminders == was.reminders + 1
     } else {
-      self == was
+      self == Applicant { ..was, heard_at: @heard_at }
     }
     :applying(_) => if room.step_clock <= was.last_step_at + timing.stall_seconds {
       @stage == was.stage
         and @deadline == max(was.deadline, clock + timing.idle_seconds)
         and @last_step_at == was.last_step_at
     } else {
-      self == was
+      self == Applicant { ..was, heard_at: @heard_at }
     }
   }
 }
@@ -225,6 +256,8 @@ pub fn Room.check_in(edit self, ticket: Str, timing: Timing) -> Applicant? {
     }
   }
 
+  if applicant.stage.has_session() { applicant.heard_at = @call_clock }
+
   @applicants.put(ticket, applicant)
   applicant
 }
@@ -254,6 +287,7 @@ pub fn Room.reach_step(edit self, ticket: Str, step: Step, timing: Timing) -> Bo
 
   applicant.stage = :applying(step)
   applicant.last_step_at = @step_clock
+  applicant.heard_at = @call_clock
   applicant.hold_until(@clock + timing.idle_seconds)
   @applicants.put(ticket, applicant)
   true
@@ -290,12 +324,19 @@ pub fn Room.tick(edit self, silence: Duration, timing: Timing) {
     == old @clock
       + if @applicants.size() == 0 or (old self).is_paused(silence, timing) { 0 } else { 1 }
   claim @step_clock - old @step_clock == @clock - old @clock
-  claim identical(self, Room { ..old self, clock: @clock, step_clock: @step_clock })
+  claim @call_clock - old @call_clock == @clock - old @clock
+  claim identical(self, Room {
+    ..old self,
+    clock: @clock,
+    step_clock: @step_clock,
+    call_clock: @call_clock,
+  })
 
   if @applicants.size() == 0 or @is_paused(silence, timing) { return }
 
   @clock += 1
   @step_clock += 1
+  @call_clock += 1
 }
 
 spec fn Room.is_overdue(self, ticket: Str) -> Bool {

@@ -113,23 +113,28 @@ test "someone who falls silent in line isn't removed without a grace period" {
 
 test "the clock moves only forward, by a second, in a change that touches no applicant" {
   clock = each(9..=12)
-  expect is_allowed(Room { clock: 10 }, Room { clock, step_clock: clock - 10 })
-    == (clock is 10 | 11)
+  expect is_allowed(
+    Room { clock: 10 },
+    Room { clock, step_clock: clock - 10, call_clock: clock - 10 },
+  ) == (clock is 10 | 11)
 
   before = Room {}
   var after = copy before
   after.clock = each(0, 1)
   after.step_clock = after.clock
+  after.call_clock = after.clock
   after.last_number = 1
   after.applicants.put("ann", ann_at(:waiting))
   expect is_allowed(before, after) == (after.clock == 0)
 }
 
-test "the step clock moves with the clock" {
+test "the step clock and the call clock move with the clock" {
   clock = each(10, 11)
   step_clock = each(2..=5)
-  expect is_allowed(Room { clock: 10, step_clock: 3 }, Room { clock, step_clock })
-    == (step_clock == clock - 7)
+  call_clock = each(0..=3)
+  before = Room { clock: 10, step_clock: 3, call_clock: 1 }
+  expect is_allowed(before, Room { clock, step_clock, call_clock })
+    == (step_clock == clock - 7 and call_clock == clock - 9)
 }
 
 test "no deadline is brought forward" {
@@ -176,6 +181,18 @@ test "a session from before steps were timed gets the whole of stall_seconds" {
   }
 
   expect hall.applicants.get("ann")?.deadline == 5000 + 8 + 10
+}
+
+// Such data has neither `call_clock` nor `heard_at`.
+test "a session from before calls were timed counts as heard from at the upgrade" {
+  timing = Timing { check_in_seconds: 1, quiet_seconds: 5 }
+  stage = each(Stage.admitted, :applying(:identity))
+  var hall = Room { last_number: 1, clock: 5000, step_clock: 3000 }
+  hall.applicants.put("ann", Applicant { number: 1, stage, deadline: 5010, last_step_at: 2500 })
+  for second in 0..=6 {
+    expect hall.load(timing).identity == if second <= 5 { 1 } else { 0 }
+    hall.tick(silence: 0s, timing)
+  }
 }
 
 test "a session that the round is about to remove has no time left, and never less" {

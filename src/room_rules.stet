@@ -15,7 +15,7 @@ pub proof fn new_room_has_distinct_numbers() { claim Room {}.has_distinct_number
 
 fn Room.is_within_limit(self) -> Bool {
   limit = @max_sessions else return true
-  session_count(@load()) <= limit
+  @session_count() <= limit
 }
 
 fn is_admission(was: Applicant?, now: Applicant?) -> Bool {
@@ -103,6 +103,12 @@ pub Room is saved_state.Stored {
       after.step_clock == before.step_clock + if after.clock == before.clock { 0 } else { 1 },
     )
     proved require kept_step_clock
+
+    kept_call_clock = tx.keeps_rule(
+      "the call clock moves with the clock",
+      after.call_clock == before.call_clock + if after.clock == before.clock { 0 } else { 1 },
+    )
+    proved require kept_call_clock
 
     kept_deadlines = tx.keeps_rule(
       "no deadline is brought forward, except that a return or a first step starts a new one",

@@ -56,7 +56,7 @@ fn Rush.run(edit self, minutes: Int) -> Tally {
       if @people[at].acts_at == @second { @act(at, current) }
     }
 
-    @tally.peak_uploads = max(@tally.peak_uploads, @hall.load().upload)
+    @tally.peak_uploads = max(@tally.peak_uploads, @hall.load(timing).upload)
     @second += 1
   }
 
@@ -83,7 +83,8 @@ fn Rush.act(edit self, at: Size, current: Pace) {
         person.acts_at += 1
       } else {
         ahead = @hall.count_ahead(applicant)
-        estimate = @hall.estimate_seconds(ahead, current) else panic("every service answers")
+        estimate =
+          @hall.estimate_seconds(ahead, current, timing) else panic("every service answers")
 
         // They remember the first estimate that they get.
         if person.expects_entry_at is none { person.expects_entry_at = @second + estimate }

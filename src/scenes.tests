@@ -1,7 +1,8 @@
 // Helpers that run the real main on a simulated network, disk and clock.
 import json
 import server/scenarios {
-  Reply, TestClient, as_user, peer_address, send_sigterm, set_peer, start, wait, write_file,
+  Reply, TestClient, as_user, peer_address, send_sigterm, set_peer, start, stored_rows, wait,
+  write_file,
 }
 import ./main
 
@@ -29,8 +30,28 @@ const short_timings = `
   } }
   `
 
+// A portal whose pace follows what its applicants do.
+pub const adaptive_portal = `
+  { "timing": {
+    "quiet_seconds": 5, "check_in_seconds": 2, "grace_seconds": 6, "start_seconds": 4,
+    "idle_seconds": 30
+  }, "services": {
+    "identity": { "capacity": 100, "step_seconds": 10, "target_ms": 500 },
+    "form": { "capacity": 100, "step_seconds": 10, "target_ms": 500 },
+    "upload": { "capacity": 100, "step_seconds": 10, "target_ms": 500 }
+  } }
+  `
+
 pub fn with_worker(scene: fn()) { with_config(small_portal, scene) }
 pub fn with_short_timings(scene: fn()) { with_config(short_timings, scene) }
+
+// Begins the scene once each service's limit has reached its capacity.
+pub fn with_full_limits(config: Str, scene: fn()) {
+  with_config(config, () => {
+    wait(50500ms)
+    scene()
+  })
+}
 
 fn with_config(config: Str, scene: fn()) {
   scenarios.run(
@@ -55,6 +76,12 @@ pub fn olga() -> TestClient {
 
 pub fn status() -> Reply { olga().get("/status") }
 
+// Returns one field of each service's status, for identity, form and upload.
+pub fn per_service(field: Str) -> List<Int> {
+  seen = status()
+  ["identity", "form", "upload"].map(name => seen.int_at("services.{name}.{field}"))
+}
+
 pub fn set_limit(max_sessions: Int) {
   body = json.object().put("max_sessions", max_sessions).finish()
   expect olga().put("/limit", body).status() == 204
@@ -67,6 +94,22 @@ pub fn gateway() -> TestClient {
 pub fn join(ticket: Str) -> Reply { gateway().put("/tickets/{ticket}", "") }
 pub fn check_in(ticket: Str) -> Reply { gateway().post("/tickets/{ticket}/check-in", "") }
 pub fn leave(ticket: Str) -> Reply { gateway().delete("/tickets/{ticket}") }
+
+// Waits for the next second on the room's clock, and for the rest of that round.
+pub fn next_second() {
+  before = stored_rows("clock")
+  wait(800ms)
+  while stored_rows("clock") == before { wait(100ms) }
+  wait(20ms)
+}
+
+// Lets seconds pass on the room's clock, while these tickets check in after every round.
+pub fn pass_seconds(seconds: Int, tickets: [Str]) {
+  for _ in 0..seconds {
+    next_second()
+    for ticket in tickets { expect check_in(ticket).status() == 200 }
+  }
+}
 
 // Lets time pass, while these tickets check in every five seconds.
 pub fn stay(tickets: [Str], seconds: Int) {
@@ -98,7 +141,11 @@ pub fn admitted_among(tickets: [Str]) -> Text {
 
 // Restarts the worker with one part of its config file replaced.
 pub fn restart_with_setting(usual: Str, replacement: Str) {
+  restart_with_config(small_portal.replace(usual, replacement))
+}
+
+pub fn restart_with_config(config: Str) {
   send_sigterm()
-  write_file("config.json", small_portal.replace(usual, replacement))
+  write_file("config.json", config)
   start([])
 }

@@ -1,16 +1,10 @@
 // Scenes in which a tab goes on checking in after its applicant has stopped doing anything.
-import server/scenarios { Reply, stored_rows, wait }
-import ./scenes { admitted_among, check_in, join, reach, set_limit, with_short_timings }
+import server/scenarios { Reply }
+import ./scenes {
+  admitted_among, check_in, join, next_second, reach, set_limit, with_short_timings,
+}
 
 with scenarios
-
-// Waits for the next second on the room's clock, and for the rest of that round.
-fn next_second() {
-  before = stored_rows("clock")
-  wait(800ms)
-  while stored_rows("clock") == before { wait(100ms) }
-  wait(20ms)
-}
 
 // Ann has the only session and begins it at second 0, and Bob waits.
 fn begin_with_bob_waiting() {

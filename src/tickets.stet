@@ -59,7 +59,7 @@ fn standing(room: Room, applicant: Applicant, pace: Pace, timing: Timing) -> Sta
   }
 
   ahead = room.count_ahead(applicant)
-  estimate_seconds = room.estimate_seconds(ahead, pace)
+  estimate_seconds = room.estimate_seconds(ahead, pace, timing)
   :waiting(Place {
     number,
     ahead,
