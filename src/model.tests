@@ -17,7 +17,7 @@ import ./room { Refusal, Timing, database }
 import ./rounds { run_round }
 import ./steps { PerStep, Step }
 
-const timing = Timing {
+const usual_timing = Timing {
   check_in_seconds: 1,
   grace_seconds: 3,
   start_seconds: 2,
@@ -43,6 +43,7 @@ with Silence = Stopwatch()
 type Name = ann | bo | cy | di
 type Few = Int where 0 <= it <= 4
 type SmallBatch = Int where 1 <= it <= 3
+type QuietSeconds = Int where 2 <= it <= 4
 
 type Event =
   | join(Name)
@@ -62,6 +63,7 @@ data Person {
   times_told: Int = 0,
   step: Step? = none,
   on_step_for: Int = 0,  // since their last step call
+  unheard_for: Int = 0,  // since their admission or any call, even one that renewed nothing
 }
 
 fn Person.is_present_in_line(self) -> Bool { not @is_admitted and @silent_for <= 2 }
@@ -73,14 +75,28 @@ fn Person.longest_silence(self) -> Int {
 
 // `people` is in order of arrival.
 data Model {
+  timing: Timing,
   people: List<Person> = [],
-  seats: Int = 2,
+  limit: Few? = none,
   is_draining: Bool = false,
   no_calls_for: Int = 0,
 }
 
+fn Model.load(self, step: Step) -> Int {
+  @people.count(person => {
+    is_quiet = @timing.quiet_seconds is some(quiet) and person.unheard_for > quiet
+    person.is_admitted and not is_quiet and (person.step else :identity) == step
+  })
+}
+
+fn Model.has_space(self) -> Bool {
+  if @limit is some(limit) and @people.count(it => it.is_admitted) >= limit { return false }
+  not @is_draining and Step.all.sum(step => @load(step)) < 2
+}
+
 fn Model.hear_from(edit self, name: Str) -> Bool {
   edit person = @people.first_where(it => it.name == name) else return false
+  person.unheard_for = 0
   if not person.is_admitted {
     person.silent_for = 0
   } else if person.step is not none {
@@ -104,6 +120,7 @@ fn Model.reach(edit self, name: Str, step: Step) -> Bool {
   edit person = @people.first_where(it => it.name == name and it.is_admitted) else return false
   person.step = step
   person.on_step_for = 0
+  person.unheard_for = 0
   person.silent_for = 0
   true
 }
@@ -115,17 +132,16 @@ fn Model.pass_second(edit self, batch: SmallBatch) {
   for edit person in @people {
     person.silent_for += 1
     person.on_step_for += 1
+    person.unheard_for += 1
   }
 
   @people.retain(person => person.silent_for <= person.longest_silence())
 
-  var free = if @is_draining { 0 } else { @seats - @people.count(it => it.is_admitted) }
-  free = min(free, batch)
-  for edit person in @people {
-    if free > 0 and person.is_present_in_line() {
-      person.is_admitted = true
-      free -= 1
-    }
+  for _ in 0..batch {
+    if not @has_space() { break }
+    edit next = @people.first_where(it => it.is_present_in_line()) else break
+    next.is_admitted = true
+    next.unheard_for = 0
   }
 }
 
@@ -140,18 +156,22 @@ fn end_silence(edit model: Model) {
   model.no_calls_for = 0
 }
 
-fn join(name: Str) {
+fn join(name: Str, timing: Timing) {
   _ = database.change(gateway(), (room, _) => room.join(name, timing, max_tickets: 99))
 }
 
 fn join_both(edit model: Model, name: Str) {
   end_silence(edit model)
-  if model.join(name) { join(name) } else { expect join(name) fails Refusal.line_closed }
+  if model.join(name) {
+    join(name, model.timing)
+  } else {
+    expect join(name, model.timing) fails Refusal.line_closed
+  }
 }
 
 fn check_in_both(edit model: Model, name: Str) {
   end_silence(edit model)
-  found = database.change(gateway(), (room, _) => room.check_in(name, timing))
+  found = database.change(gateway(), (room, _) => room.check_in(name, model.timing))
   expect model.hear_from(name) == (found is not none)
 
   applicant = found else return
@@ -166,9 +186,10 @@ fn check_in_both(edit model: Model, name: Str) {
     == model.people[..at].count(it => it.is_present_in_line())
 }
 
-fn compare(events: [Event], batch: SmallBatch) {
+fn compare(events: [Event], batch: SmallBatch, quiet_seconds: QuietSeconds? = none) {
   warm_up(services)
-  var model = Model {}
+  timing = Timing { ..usual_timing, quiet_seconds }
+  var model = Model { timing }
   for event in events {
     match event {
       :join(name) => join_both(edit model, name.name)
@@ -195,7 +216,7 @@ fn compare(events: [Event], batch: SmallBatch) {
       }
       :limit(limit) => {
         database.change(no_caller(), (room, _) => room.set_limit(limit))
-        model.seats = min(2, limit else 2)
+        model.limit = limit
       }
       :drain(is_draining) => {
         database.change(no_caller(), (room, _) => room.set_draining(is_draining))
@@ -207,10 +228,8 @@ fn compare(events: [Event], batch: SmallBatch) {
     expect actual.count(:waiting) == model.people.count(it => it.is_present_in_line())
     in_line = model.people.count(it => not it.is_admitted)
     expect actual.count(:waiting) + actual.count(:away) == in_line
-    for step in Step.all {
-      at_step = model.people.count(it => it.is_admitted and (it.step else :identity) == step)
-      expect actual.load(timing).at(step) == at_step
-    }
+    expect actual.session_count() == model.people.size - in_line
+    for step in Step.all { expect actual.load(timing).at(step) == model.load(step) }
   }
 
   for name in Name.all { check_in_both(edit model, name.name) }
@@ -218,6 +237,33 @@ fn compare(events: [Event], batch: SmallBatch) {
 
 test "the room agrees with a plain list" (events: List<Event>, batch: SmallBatch) {
   compare(events, batch)
+}
+
+test "the room agrees with a plain list when sessions can go quiet" (
+  events: List<Event>,
+  batch: SmallBatch,
+  quiet_seconds: QuietSeconds,
+) {
+  compare([Event.everyone_joins, :pass_seconds(1)] + events, batch, quiet_seconds)
+}
+
+// Ann's later check-ins renew nothing, and the others are always ready to take her seat.
+test "a session goes quiet on the model's second, and any call wakes it" {
+  var events: List<Event> = [:everyone_joins, :pass_seconds(1)]
+  if each(false, true) {
+    events.push(:reach(:ann, :form))
+  } else {
+    events.grow_by(2, :check_in(:ann))
+  }
+
+  wakes_at = each(1..=7)
+  call = each(Event.join(:ann), :check_in(:ann), :reach(:ann, :upload))
+  for second in 1..=10 {
+    events.append([:pass_seconds(1), :reach(:bo, :form), :check_in(:cy), :check_in(:di)])
+    if second == wakes_at { events.push(call) }
+  }
+
+  compare(events, batch: 2, quiet_seconds: 2)
 }
 
 test "someone who returns early in their grace period is present only for the usual time" {

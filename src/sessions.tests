@@ -19,8 +19,8 @@ const healthy = Pace {
 
 fn pass_second(edit hall: Room, timing: Timing) {
   hall.tick(silence: 0s, timing)
-  _ = hall.expire(1, timing)
-  hall.admit(1, healthy, silence: 0s, timing)
+  _ = hall.expire(1000, timing)
+  hall.admit(1000, healthy, silence: 0s, timing)
 }
 
 test "a session lasts while its applicant is active, and check-ins alone don't keep it" (
@@ -56,6 +56,52 @@ test "a session lasts while its applicant is active, and check-ins alone don't k
       }
 
       since_call = 0
+    }
+  }
+}
+
+// Makes the call, and returns the seconds that Ann's session then has left, if it's still held.
+fn seconds_left_after(edit hall: Room, call: Call, timing: Timing) -> Int? {
+  ann = match call {
+    :nothing => return none
+    :check_in => try hall.check_in("ann", timing)
+    :join => hall.join("ann", timing, max_tickets: 0) catch _ { return none }
+    :step(step) => {
+      if not hall.reach_step("ann", step, timing) { return none }
+      try hall.check_in("ann", timing)
+    }
+  }
+
+  expect ann.stage.has_session()
+  hall.seconds_left(ann)
+}
+
+test "a session is answered as if it had never been quiet, however full the portal gets" (
+  spells: List<Spell>,
+) {
+  plain = Timing {
+    check_in_seconds: 1,
+    grace_seconds: 6,
+    start_seconds: 2,
+    idle_seconds: 12,
+    stall_seconds: 5,
+  }
+
+  quieting = Timing { ..plain, quiet_seconds: 2 }
+  var hall = Room.new()
+  _ = hall.join("ann", plain, max_tickets: 1)
+  pass_second(edit hall, plain)
+  var crowded = copy hall
+  for at, spell in spells {
+    for second in 0..spell.seconds {
+      for n in 0..9 {
+        _ = crowded.join("{at} {second} {n}", quieting, max_tickets: 1000)
+      }
+
+      pass_second(edit hall, plain)
+      pass_second(edit crowded, quieting)
+      expect seconds_left_after(edit crowded, spell.call, quieting)
+        == seconds_left_after(edit hall, spell.call, plain)
     }
   }
 }
