@@ -77,6 +77,8 @@ fn serve(host: Host, port: net.Port, callers: Callers, urls: PerStep<Url>) {
 
 fn main() {
   system.private_file_modes()  // so that this machine's other users can't read the tickets
+
+  // allow(mass-assignment): the store has a PerStep of seconds, and never one of services.
   configured = settings.json_file<Policy>(cli.read<Options>("waiting-room").config.path())
   host = settings.host("HOST") else "127.0.0.1"
   port = settings.port("PORT") else 8080

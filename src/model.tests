@@ -204,7 +204,7 @@ fn compare(events: [Event], batch: SmallBatch, quiet_seconds: QuietSeconds? = no
       }
       :leave(name) => {
         end_silence(edit model)
-        database.change(gateway(), (room, _) => room.leave(name.name))
+        database.change(gateway(), (room, _) => room.leave(name.name, timing, step_samples: none))
         model.people.retain(it => it.name != name.name)
       }
       :pass_seconds(seconds) => for _ in 0..seconds {

@@ -4,7 +4,7 @@ import server/http { Request, Response, Staff }
 import server/verbs { Verbs }
 import ./gateway { Silence }
 import ./pace { session_count }
-import ./policy
+import ./policy { Policy }
 import ./portal { Gauges }
 import ./room { database }
 import ./steps { PerStep, per_step }
@@ -60,20 +60,21 @@ data Status {
   away: Int,
   sessions: Int,
   quiet: Int,
+  measured: Int,
   max_sessions: Headcount?,
   services: PerStep<ServiceStatus>,
 }
 
-data ServiceStatus { response_ms: Int?, limit: Int, load: Int, forecast: Int }
+data ServiceStatus { response_ms: Int?, limit: Int, load: Int, forecast: Int, step_seconds: Int }
 
 Status is Json { writes_null = true }
 ServiceStatus is Json { writes_null = true }
 
 fn show_status(_: Staff<Text>) -> Status {
-  timing = policy.current().timing
+  Policy { timing, step_samples, .. } = policy.current()
   room = database.state()
   gauges = Gauges.all()
-  current = portal.current_pace()
+  current = portal.current_pace(room, gauges)
   load = room.load(timing)
   forecast = current.forecast(load)
   sessions = room.session_count()
@@ -84,12 +85,14 @@ fn show_status(_: Staff<Text>) -> Status {
     away: room.count(:away),
     sessions,
     quiet: sessions - session_count(load),
+    measured: room.measured(step_samples).size,
     max_sessions: room.max_sessions,
     services: per_step(step => ServiceStatus {
       response_ms: gauges.at(step).response_ms,
       limit: current.limits.at(step),
       load: load.at(step),
       forecast: forecast.at(step),
+      step_seconds: current.step_seconds.at(step),
     }),
   }
 }

@@ -1,5 +1,5 @@
 // Predicts the load on each service, and from that how many more applicants the portal can take.
-import ./gauge { Gauge, Service }
+import ./gauge { Gauge }
 import ./steps { PerStep, Step, per_step }
 import ./units { Headcount, Seconds }
 
@@ -14,17 +14,17 @@ pub data Pace {
   step_seconds: PerStep<Seconds>,  // how long an applicant typically spends on each step
 }
 
-pub fn Pace.of(services: PerStep<Service>, gauges: PerStep<Gauge>) -> Pace {
+pub fn Pace.of(step_seconds: PerStep<Seconds>, gauges: PerStep<Gauge>) -> Pace {
   claim every step: Step {
     gauge = gauges.at(step)
     result.limits.at(step) == (if gauge.response_ms is none { 0 } else { gauge.limit })
-      and result.step_seconds.at(step) == services.at(step).step_seconds
+      and result.step_seconds.at(step) == step_seconds.at(step)
   }
 
   Pace {
     limits: per_step(step => gauges.at(step).usable_limit()),
     ceilings: per_step(step => Headcount(gauges.at(step).ceiling)),
-    step_seconds: per_step(step => services.at(step).step_seconds),
+    step_seconds,
   }
 }
 

@@ -4,7 +4,7 @@ import settings
 import ./gauge { Service }
 import ./room { Timing }
 import ./steps { PerStep }
-import ./units { Headcount }
+import ./units { Headcount, SampleCount }
 
 pub data Policy is Json {
   timing: Timing = Timing {},
@@ -12,6 +12,9 @@ pub data Policy is Json {
 
   // The default is about as many as four cores can hear from at the default interval.
   max_tickets: Headcount = 200_000,
+
+  // How many of the latest finishers set the step times. Without it, nobody is measured.
+  step_samples: SampleCount? = none,
 }
 
 pub fn current() -> Policy { settings.Given<Policy>.get() }

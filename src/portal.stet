@@ -6,8 +6,8 @@ import web
 import server/http
 import ./gauge { Gauge, Service, probe_interval }
 import ./pace { Pace }
-import ./policy
-import ./room { database }
+import ./policy { Policy }
+import ./room { Room, database }
 import ./steps { PerStep, Step, per_step }
 
 pub locked port Gauges = Panel { all, set }
@@ -21,7 +21,11 @@ pub fn Panel.new(services: PerStep<Service>) -> Panel {
 fn Panel.all(self) -> PerStep<Gauge> { @gauges }
 fn Panel.set(edit self, step: Step, gauge: Gauge) { @gauges.at(step) = gauge }
 
-pub fn current_pace() -> Pace { Pace.of(policy.current().services, Gauges.all()) }
+// Call this inside the change that acts on it, since any finish may change the times in use.
+pub fn current_pace(room: Room, gauges: PerStep<Gauge>) -> Pace {
+  Policy { services, step_samples, .. } = policy.current()
+  Pace.of(room.times_in_use(services, step_samples), gauges)
+}
 
 pub fn urls_from_env() -> PerStep<Url> {
   PerStep {

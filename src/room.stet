@@ -1,12 +1,13 @@
 // The saved state: who holds a place, and every way in which that can change.
-part admission, room_rules
+part admission, measurements, room_rules
 
 import json { Json }
 import server/saved_state { Tx }
 import server/store
+import ./gauge { Service }
 import ./pace { Crowd, Load, Pace }
-import ./steps { PerStep, Step }
-import ./units { Headcount, Seconds }
+import ./steps { PerStep, Step, per_step }
+import ./units { Headcount, SampleCount, Seconds, max_samples }
 
 // The gateway's name for one applicant.
 pub type Ticket = Text where 1 <= it.size <= 256
@@ -55,6 +56,10 @@ pub data Applicant {
   reminders: Int = 0,     // The check-ins that renewed their session before they began.
   last_step_at: Int = 0,  // When they last made a step call, on the room's `step_clock`.
   heard_at: Int = 0,      // A session's admission or its last call, on the room's `call_clock`.
+
+  // Their seconds on each step that they were on before their last call. It's none until they
+  // begin, and stays so for a session that began before calls were timed.
+  spent: PerStep<Int?>? = none,
 }
 
 // The timing may have been shortened by a restart, which takes back no time that was promised.
@@ -98,6 +103,11 @@ pub type Room {
   // The same for data from before calls were timed, whose sessions count as heard from at the
   // upgrade.
   call_clock: Int = 0,
+
+  // The latest finishers' seconds on each step, by the number of their finish. There are enough
+  // for any `step_samples`.
+  finishers: store.Table<Int, PerStep<Int>> = store.Table(),
+  last_finish: Int = 0,
 
   // This gives the health check something to save, since a change that edits nothing isn't written.
   heartbeats: Int = 0,
@@ -181,14 +191,14 @@ spec fn Applicant.is_renewal_of(self, was: Applicant, room: Room, timing: Timing
         and @deadline == max(was.deadline, present_until + timing.grace_seconds)
         and @reminders == was.reminders + 1
     } else {
-      self == Applicant { ..was, heard_at: @heard_at }
+      self == Applicant { ..was, heard_at: @heard_at, spent: @spent }
     }
     :applying(_) => if room.step_clock <= was.last_step_at + timing.stall_seconds {
       @stage == was.stage
         and @deadline == max(was.deadline, clock + timing.idle_seconds)
         and @last_step_at == was.last_step_at
     } else {
-      self == Applicant { ..was, heard_at: @heard_at }
+      self == Applicant { ..was, heard_at: @heard_at, spent: @spent }
     }
   }
 }
@@ -256,7 +266,7 @@ pub fn Room.check_in(edit self, ticket: Str, timing: Timing) -> Applicant? {
     }
   }
 
-  if applicant.stage.has_session() { applicant.heard_at = @call_clock }
+  if applicant.stage.has_session() { applicant.record_call(@call_clock, timing) }
 
   @applicants.put(ticket, applicant)
   applicant
@@ -282,23 +292,28 @@ pub fn Room.reach_step(edit self, ticket: Str, step: Step, timing: Timing) -> Bo
   var applicant = @applicants.get(ticket) else return false
   if not applicant.stage.has_session() { return false }
 
-  // Any time that was left for beginning doesn't carry over.
-  if applicant.stage is :admitted { applicant.deadline = @clock }
+  applicant.record_call(@call_clock, timing)
+  if applicant.stage is :admitted {
+    applicant.deadline = @clock  // Any time that was left for beginning doesn't carry over.
+    applicant.spent = PerStep<Int?> { identity: none, form: none, upload: none }
+  }
 
   applicant.stage = :applying(step)
   applicant.last_step_at = @step_clock
-  applicant.heard_at = @call_clock
   applicant.hold_until(@clock + timing.idle_seconds)
   @applicants.put(ticket, applicant)
   true
 }
 
-pub fn Room.leave(edit self, ticket: Str) {
+pub fn Room.leave(edit self, ticket: Str, timing: Timing, step_samples: SampleCount?) {
   claim @holder(ticket) is none and @applicants.differs_only_at(old @applicants, ticket)
 
-  leaver = @applicants.get(ticket) else return
+  var leaver = @applicants.get(ticket) else return
   @last_to_leave = leaver.number
   @applicants.remove(ticket)
+
+  leaver.record_call(@call_clock, timing)
+  if step_samples is not none and leaver.totals() is some(totals) { @add_finisher(totals) }
 }
 
 pub fn Room.set_limit(edit self, max_sessions: Headcount?) { @max_sessions = max_sessions }

@@ -96,7 +96,7 @@ test "a call removes only the one who asked to leave, and the worker can't ask f
   before.applicants.put("ann", ann_at(stage))
   before.applicants.put("bo", Applicant { ..ann_at(stage), number: 2 })
   var after = copy before
-  after.leave("ann")
+  after.leave("ann", Timing {}, step_samples: none)
   expect is_allowed(before, after, "gateway") and not is_allowed(before, after)
 
   after.applicants.remove("bo")

@@ -4,7 +4,7 @@ import tasks
 import server/http
 import server/rules
 import ./gateway { Silence }
-import ./portal
+import ./portal { Gauges }
 import ./room { Timing, database }
 import ./units { Headcount }
 
@@ -30,7 +30,9 @@ pub fn run_round(timing: Timing, batch: BatchSize = batch_size) {
   }
 
   // This comes last, so that nobody who has fallen silent is still counted as present.
-  pace = portal.current_pace()
+  gauges = Gauges.all()
   silence = Silence.elapsed()  // A pause may have begun while those changes were being saved.
-  database.change(rules.no_caller(), (room, _) => room.admit(batch, pace, silence, timing))
+  database.change(rules.no_caller(), (room, _) => {
+    room.admit(batch, portal.current_pace(room, gauges), silence, timing)
+  })
 }

@@ -48,7 +48,7 @@ fn Rush.new(crowd: Size, seed: u64) -> Rush {
 fn Rush.run(edit self, minutes: Int) -> Tally {
   for _ in 0..minutes * 60 {
     if @second % 5 == 0 { @probe() }
-    current = Pace.of(services, @gauges)
+    current = Pace.of(@hall.times_in_use(services, step_samples: none), @gauges)
     @hall.tick(silence: 0s, timing)
     expect @hall.expire(1, timing) == 0
     @hall.admit(1000, current, silence: 0s, timing)
@@ -93,7 +93,7 @@ fn Rush.act(edit self, at: Size, current: Pace) {
       }
     }
     some(3) => {
-      @hall.leave(person.ticket)
+      @hall.leave(person.ticket, timing, step_samples: none)
       @tally.finished += 1
     }
     some(begun) => {

@@ -32,7 +32,7 @@ const short_timings = `
 
 // A portal whose pace follows what its applicants do.
 pub const adaptive_portal = `
-  { "timing": {
+  { "step_samples": 1, "timing": {
     "quiet_seconds": 5, "check_in_seconds": 2, "grace_seconds": 6, "start_seconds": 4,
     "idle_seconds": 30
   }, "services": {
@@ -53,7 +53,7 @@ pub fn with_full_limits(config: Str, scene: fn()) {
   })
 }
 
-fn with_config(config: Str, scene: fn()) {
+pub fn with_config(config: Str, scene: fn()) {
   scenarios.run(
     main.main,
     settings: [

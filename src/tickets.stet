@@ -6,12 +6,12 @@ import server/http { Request, Response, SignedIn }
 import server/saved_state { Edit }
 import server/verbs { Verbs }
 import ./gateway { Silence }
+import ./gauge { Gauge }
 import ./health { Health }
-import ./pace { Pace }
 import ./policy { Policy }
-import ./portal
+import ./portal { Gauges }
 import ./room { Applicant, Room, Ticket, Timing, database }
-import ./steps { Step }
+import ./steps { PerStep, Step }
 
 pub fn add_routes(edit router: http.Router<Text>) {
   router.write("PUT /tickets/:ticket", join)
@@ -50,7 +50,7 @@ Place is Json { writes_null = true }
 
 data Session { number: Int, check_in_seconds: Int, expires_in_seconds: Int }
 
-fn standing(room: Room, applicant: Applicant, pace: Pace, timing: Timing) -> Standing {
+fn standing(room: Room, applicant: Applicant, gauges: PerStep<Gauge>, timing: Timing) -> Standing {
   number = applicant.number
   check_in_seconds = timing.check_in_seconds
   if applicant.stage.has_session() {
@@ -59,7 +59,7 @@ fn standing(room: Room, applicant: Applicant, pace: Pace, timing: Timing) -> Sta
   }
 
   ahead = room.count_ahead(applicant)
-  estimate_seconds = room.estimate_seconds(ahead, pace, timing)
+  estimate_seconds = room.estimate_seconds(ahead, portal.current_pace(room, gauges), timing)
   :waiting(Place {
     number,
     ahead,
@@ -80,22 +80,22 @@ fn is_memory_half_full() -> Bool {
 fn join(caller: SignedIn<Text>, request: Request, ticket: Ticket) -> Response {
   Policy { timing, max_tickets, .. } = policy.current()
   ticket_limit = if is_memory_half_full() { 0 } else { max_tickets }
-  pace = portal.current_pace()
+  gauges = Gauges.all()
   write(request, caller, (room, _) => {
     applicant = room.join(ticket, timing, ticket_limit) catch refusal {
       fail error.conflict(code: "{refusal}")
     }
 
-    http.json_of(200, standing(room, applicant, pace, timing))
+    http.json_of(200, standing(room, applicant, gauges, timing))
   })
 }
 
 fn check_in(caller: SignedIn<Text>, request: Request, ticket: Ticket) -> Response {
   timing = policy.current().timing
-  pace = portal.current_pace()
+  gauges = Gauges.all()
   write(request, caller, (room, _) => {
     applicant = error.found(room.check_in(ticket, timing))
-    http.json_of(200, standing(room, applicant, pace, timing))
+    http.json_of(200, standing(room, applicant, gauges, timing))
   })
 }
 
@@ -111,8 +111,9 @@ fn reach_step(caller: SignedIn<Text>, request: Request, ticket: Ticket, step: St
 fn leave(caller: SignedIn<Text>, request: Request, ticket: Ticket) -> Response {
   claim before Room.leave(_, leaver) { leaver == ticket }
 
+  Policy { timing, step_samples, .. } = policy.current()
   write(request, caller, (room, _) => {
-    room.leave(ticket)
+    room.leave(ticket, timing, step_samples)
     http.empty(204)
   })
 }

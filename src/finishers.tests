@@ -1,0 +1,150 @@
+// Scenes in which those who finish set the step times.
+import tasks
+import server/scenarios { checkpoint, kill, start }
+import ./scenes {
+  adaptive_portal, check_in, join, leave, next_second, pass_seconds, per_service, reach,
+  restart_with_config, status, with_config, with_full_limits, with_worker,
+}
+
+with scenarios
+
+fn sampling(step_samples: Int?) -> Text {
+  setting = step_samples.map(samples => `"step_samples": ` + "{samples},") else ""
+  adaptive_portal.replace(`"step_samples": 1,`, setting)
+}
+
+fn times_in_use() -> List<Int> { per_service("step_seconds") }
+fn measured() -> Int { status().int_at("measured") }
+
+// Gets a session, and spends so many seconds on each visit, checking in all the while.
+fn visit(ticket: Str, visits: [(Str, Int)]) {
+  _ = join(ticket)
+  next_second()
+  for (step, seconds) in visits {
+    expect reach(ticket, step) == 204
+    pass_seconds(seconds, [ticket])
+  }
+}
+
+fn finish(ticket: Str, identity: Int, form: Int, upload: Int) {
+  visit(ticket, [("identity", identity), ("form", form), ("upload", upload)])
+  expect leave(ticket).status() == 204
+}
+
+test "the times in use are the mean of the latest finishers, and outlast a restart" {
+  with_full_limits(sampling(2), () => {
+    finish("ann", 4, 20, 7)
+    expect times_in_use() == [7, 15, 9] and measured() == 1
+    expect leave("ann").status() == 204
+    expect times_in_use() == [7, 15, 9] and measured() == 1
+
+    finish("bob", 6, 30, 8)
+    expect times_in_use() == [5, 25, 8]
+    finish("cy", 2, 10, 3)
+    expect times_in_use() == [4, 20, 6] and measured() == 2
+
+    kill()
+    start([])
+    expect times_in_use() == [4, 20, 6] and measured() == 2
+    restart_with_config(sampling(1))
+    expect times_in_use() == [2, 10, 3] and measured() == 1
+  })
+}
+
+test "every visit counts, within bounds, and only a finisher is measured" {
+  with_full_limits(adaptive_portal, () => {
+    visit("ann", [
+      ("identity", 3),
+      ("form", 2),
+      ("form", 3),
+      ("identity", 2),
+      ("form", 4),
+      ("upload", 0),
+    ])
+    _ = leave("ann")
+    expect times_in_use() == [5, 9, 1]
+
+    visit("bob", [("identity", 2), ("form", 2)])
+    _ = leave("bob")
+    visit("cy", [("identity", 2), ("form", 2), ("upload", 2)])
+    pass_seconds(31, [])
+    expect check_in("cy").status() == 404 and leave("cy").status() == 204
+    expect times_in_use() == [5, 9, 1]
+
+    finish("dee", 2, 120, 2)
+    expect times_in_use() == [2, 100, 2]
+  })
+}
+
+test "a silence adds at most quiet_seconds to a step, if that's set" {
+  (setting, on_form) = each((`"quiet_seconds": 5,`, 8), ("", 23))
+  with_full_limits(adaptive_portal.replace(`"quiet_seconds": 5,`, setting), () => {
+    visit("ann", [("identity", 2), ("form", 0)])
+    pass_seconds(19, [])
+    pass_seconds(4, ["ann"])
+    expect reach("ann", "upload") == 204
+    pass_seconds(4, ["ann"])
+    _ = leave("ann")
+    expect times_in_use() == [2, on_form, 4]
+  })
+}
+
+test "admissions and estimates take the times in use" {
+  (step_samples, admitted, ahead, estimate) = each((some(1), 40, 9, 3), (none, 10, 39, 40))
+  config =
+    sampling(step_samples).replace(`"upload": { "capacity": 100`, `"upload": { "capacity": 10`)
+  with_full_limits(config, () => {
+    finish("ann", 12, 12, 3)
+    expect measured() == (step_samples else 0)
+
+    for number in 1..=50 { _ = join("t{number}") }
+    next_second()
+    expect status().int_at("sessions") == admitted
+    expect per_service("forecast") == [admitted, admitted, 10]
+    last = check_in("t50")
+    expect last.int_at("ahead") == ahead and last.int_at("estimate_seconds") == estimate
+  })
+}
+
+test "a restart applies its settings to the finishers so far" {
+  with_full_limits(adaptive_portal, () => {
+    finish("ann", 2, 15, 2)
+    finish("bob", 4, 1, 6)
+
+    restart_with_config(sampling(none))
+    finish("cy", 1, 1, 1)
+    expect times_in_use() == [10, 10, 10] and measured() == 0
+
+    restart_with_config(sampling(2).replace(`"step_seconds": 10`, `"step_seconds": 1`))
+    expect times_in_use() == [3, 6, 4] and measured() == 2
+    restart_with_config(sampling(2))
+    expect times_in_use() == [3, 8, 4]
+  })
+}
+
+test "those who finish together are each measured once, whatever fails or is repeated" {
+  // The simulation waits a minute after a fault, and the sessions have to last until their retries.
+  with_config(sampling(4).replace(`"idle_seconds": 30`, `"idle_seconds": 900`), () => {
+    visit("ann", [("identity", 2), ("form", 2), ("upload", 0)])
+    visit("bob", [("identity", 2), ("form", 6), ("upload", 0)])
+    tickets: [Str] = ["ann", "bob", "ann"]
+    _ = simulate(() => tasks.map(tickets, ticket => leave(ticket)))
+    for ticket in tickets { expect leave(ticket).status() == 204 }
+
+    // A fault may delay their leaving, which adds to their uploads.
+    expect measured() == 2 and times_in_use()[..2] == [6, 7]
+  })
+}
+
+test "step_samples is from 1 to 1,000" {
+  (step_samples, is_valid) = each((0, false), (1000, true), (1001, false))
+  with_worker(() => {
+    since = checkpoint()
+    restart_with_config(sampling(step_samples))
+    if is_valid {
+      expect join("ann").status() == 200
+    } else {
+      expect since.exit_codes() == [0, 2] and since.was_logged("step_samples")
+    }
+  })
+}
