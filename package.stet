@@ -12,3 +12,4 @@ limits src/main.stet
   only src/tickets may use src/gateway.Silence.reset
   only src/operator may use src/room.Room.set_limit
   only src/operator may use src/room.Room.set_draining
+  only src/operator may use src/room.Room.forget_finishers

@@ -2,8 +2,8 @@
 import tasks
 import server/scenarios { checkpoint, kill, start }
 import ./scenes {
-  adaptive_portal, check_in, join, leave, next_second, pass_seconds, per_service, reach,
-  restart_with_config, status, with_config, with_full_limits, with_worker,
+  adaptive_portal, check_in, gateway, join, leave, next_second, olga, pass_seconds, per_service,
+  reach, restart_with_config, status, with_config, with_full_limits, with_worker,
 }
 
 with scenarios
@@ -48,6 +48,24 @@ test "the times in use are the mean of the latest finishers, and outlast a resta
     expect times_in_use() == [4, 20, 6] and measured() == 2
     restart_with_config(sampling(1))
     expect times_in_use() == [2, 10, 3] and measured() == 1
+
+    expect gateway().delete("/measurements").status() == 403 and measured() == 1
+    expect olga().delete("/measurements").status() == 204
+    expect times_in_use() == [10, 10, 10] and measured() == 0
+  })
+}
+
+test "forgetting covers the finishers outside the mean, but not the sessions under way" {
+  with_full_limits(adaptive_portal, () => {
+    for ticket in ["ann", "bob"] { finish(ticket, 1, 1, 1) }
+    restart_with_config(sampling(each(none, some(1))))
+    visit("cy", [("upload", 2), ("form", 4), ("identity", 6)])
+    expect olga().delete("/measurements").status() == 204
+
+    restart_with_config(sampling(2))
+    expect measured() == 0
+    _ = leave("cy")
+    expect times_in_use() == [8, 7, 6] and measured() == 1
   })
 }
 

@@ -23,6 +23,8 @@ fn Room.add_finisher(edit self, totals: PerStep<Int>) {
   @finishers.remove(@last_finish - max_samples)
 }
 
+pub fn Room.forget_finishers(edit self) { @finishers.clear() }
+
 // Returns the totals of the finishers who are in the mean.
 pub fn Room.measured(self, step_samples: SampleCount?) -> List<PerStep<Int>> {
   samples = step_samples else return []

@@ -27,6 +27,8 @@ pub fn add_routes(edit router: http.Router<Text>) {
   router.write("DELETE /drain", (caller: Staff<Text>, request: Request) => {
     set_draining(caller, request, false)
   })
+
+  router.write("DELETE /measurements", forget_finishers)
 }
 
 data Limit is Json { max_sessions: Headcount }
@@ -47,6 +49,14 @@ fn set_draining(caller: Staff<Text>, request: Request, is_draining: Bool) -> Res
   database.write(request, caller, (room, tx) => {
     room.set_draining(is_draining)
     tx.log_after_commit("{tx.caller_id} set draining to {is_draining}")
+    http.empty(204)
+  })
+}
+
+fn forget_finishers(caller: Staff<Text>, request: Request) -> Response {
+  database.write(request, caller, (room, tx) => {
+    room.forget_finishers()
+    tx.log_after_commit("{tx.caller_id} cleared the measurements")
     http.empty(204)
   })
 }
