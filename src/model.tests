@@ -25,7 +25,8 @@ const usual_timing = Timing {
   stall_seconds: 3,
 }
 
-// Uploads take so long that each session needs one of that service's two seats.
+// Until they're measured, uploads take so long that each session needs one of that service's two
+// seats.
 const services = PerStep {
   identity: Service { capacity: 9, step_seconds: 1, target_ms: 500 },
   form: Service { capacity: 9, step_seconds: 1, target_ms: 500 },
@@ -37,12 +38,13 @@ const token = "gateway-token-0123456789"
 with Env = FakeEnv { vars: Map.of_pairs([("TOKENS", "gateway:{token}")]) }
 with Fs, Disk, FileInfo, FileControl = FakeDisk.new()
 with saved_state.Store = database.open_in("data")
-with settings.Given = settings.give(Policy { services }), Gauges = Panel(services)
+with Gauges = Panel(services)
 with Silence = Stopwatch()
 
 type Name = ann | bo | cy | di
 type Few = Int where 0 <= it <= 4
 type SmallBatch = Int where 1 <= it <= 3
+type FewSamples = Int where 1 <= it <= 3
 type QuietSeconds = Int where 2 <= it <= 4
 
 type Event =
@@ -64,9 +66,15 @@ data Person {
   step: Step? = none,
   on_step_for: Int = 0,  // since their last step call
   unheard_for: Int = 0,  // since their admission or any call, even one that renewed nothing
+  steps_called: Set<Step> = Set(),
+  seconds_spent: List<Step> = [],  // the step that they were on, for each second that counts
 }
 
 fn Person.is_present_in_line(self) -> Bool { not @is_admitted and @silent_for <= 2 }
+
+fn Person.is_quiet(self, timing: Timing) -> Bool {
+  timing.quiet_seconds is some(quiet) and @unheard_for > quiet
+}
 
 // The grace period begins in the third silent second, and its last second is kept whole.
 fn Person.longest_silence(self) -> Int {
@@ -76,22 +84,44 @@ fn Person.longest_silence(self) -> Int {
 // `people` is in order of arrival.
 data Model {
   timing: Timing,
+  step_samples: FewSamples?,
   people: List<Person> = [],
+  finishers: List<Person> = [],
   limit: Few? = none,
   is_draining: Bool = false,
   no_calls_for: Int = 0,
 }
 
 fn Model.load(self, step: Step) -> Int {
-  @people.count(person => {
-    is_quiet = @timing.quiet_seconds is some(quiet) and person.unheard_for > quiet
-    person.is_admitted and not is_quiet and (person.step else :identity) == step
-  })
+  @people.count(
+    it => it.is_admitted and not it.is_quiet(@timing) and (it.step else :identity) == step
+  )
+}
+
+fn Model.time_in_use(self, step: Step) -> Int {
+  configured = services.at(step).step_seconds
+  samples = @step_samples else return configured
+  var times: List<Int> = List.filled(samples, Int(configured))
+  for finisher in @finishers {
+    times.push(finisher.seconds_spent.count(it => it == step).clamp(1, 10 * configured))
+  }
+
+  times.last_items(samples).sum().ceil_div(samples)
+}
+
+// A service needs a seat for everyone who could still reach it, or else enough to keep up with each
+// step before it.
+fn Model.can_take_another(self, service: Step) -> Bool {
+  seats = services.at(service).capacity
+  crowd = PerStep { identity: @load(:identity) + 1, form: @load(:form), upload: @load(:upload) }
+  so_far = Step.all.first_items(Int(service) + 1)
+  so_far.sum(step => crowd.at(step)) <= seats
+    or so_far.all(step => crowd.at(step) * @time_in_use(service) <= seats * @time_in_use(step))
 }
 
 fn Model.has_space(self) -> Bool {
   if @limit is some(limit) and @people.count(it => it.is_admitted) >= limit { return false }
-  not @is_draining and Step.all.sum(step => @load(step)) < 2
+  not @is_draining and Step.all.all(service => @can_take_another(service))
 }
 
 fn Model.hear_from(edit self, name: Str) -> Bool {
@@ -119,10 +149,17 @@ fn Model.join(edit self, name: Str) -> Bool {
 fn Model.reach(edit self, name: Str, step: Step) -> Bool {
   edit person = @people.first_where(it => it.name == name and it.is_admitted) else return false
   person.step = step
+  person.steps_called.add(step)
   person.on_step_for = 0
   person.unheard_for = 0
   person.silent_for = 0
   true
+}
+
+fn Model.leave(edit self, name: Str) {
+  at = @people.find_where(it => it.name == name) else return
+  leaver = @people.remove(at)
+  if @step_samples is not none and leaver.steps_called.size == 3 { @finishers.push(leaver) }
 }
 
 fn Model.pass_second(edit self, batch: SmallBatch) {
@@ -133,6 +170,9 @@ fn Model.pass_second(edit self, batch: SmallBatch) {
     person.silent_for += 1
     person.on_step_for += 1
     person.unheard_for += 1
+    if person.step is some(step) and not person.is_quiet(@timing) {
+      person.seconds_spent.push(step)
+    }
   }
 
   @people.retain(person => person.silent_for <= person.longest_silence())
@@ -186,10 +226,15 @@ fn check_in_both(edit model: Model, name: Str) {
     == model.people[..at].count(it => it.is_present_in_line())
 }
 
-fn compare(events: [Event], batch: SmallBatch, quiet_seconds: QuietSeconds? = none) {
+fn compare(
+  events: [Event],
+  batch: SmallBatch,
+  quiet_seconds: QuietSeconds? = none,
+  step_samples: FewSamples? = none,
+) {
   warm_up(services)
   timing = Timing { ..usual_timing, quiet_seconds }
-  var model = Model { timing }
+  var model = Model { timing, step_samples }
   for event in events {
     match event {
       :join(name) => join_both(edit model, name.name)
@@ -204,13 +249,16 @@ fn compare(events: [Event], batch: SmallBatch, quiet_seconds: QuietSeconds? = no
       }
       :leave(name) => {
         end_silence(edit model)
-        database.change(gateway(), (room, _) => room.leave(name.name, timing, step_samples: none))
-        model.people.retain(it => it.name != name.name)
+        database.change(gateway(), (room, _) => room.leave(name.name, timing, step_samples))
+        model.leave(name.name)
       }
       :pass_seconds(seconds) => for _ in 0..seconds {
         // Calls come halfway between rounds.
         _ = tasks.sleep(500ms)
-        run_round(timing, batch)
+        with settings.Given = settings.give(Policy { services, step_samples }) {
+          run_round(timing, batch)
+        }
+
         _ = tasks.sleep(500ms)
         model.pass_second(batch)
       }
@@ -229,7 +277,10 @@ fn compare(events: [Event], batch: SmallBatch, quiet_seconds: QuietSeconds? = no
     in_line = model.people.count(it => not it.is_admitted)
     expect actual.count(:waiting) + actual.count(:away) == in_line
     expect actual.session_count() == model.people.size - in_line
-    for step in Step.all { expect actual.load(timing).at(step) == model.load(step) }
+    for step in Step.all {
+      expect actual.load(timing).at(step) == model.load(step)
+      expect actual.times_in_use(services, step_samples).at(step) == model.time_in_use(step)
+    }
   }
 
   for name in Name.all { check_in_both(edit model, name.name) }
@@ -245,6 +296,31 @@ test "the room agrees with a plain list when sessions can go quiet" (
   quiet_seconds: QuietSeconds,
 ) {
   compare([Event.everyone_joins, :pass_seconds(1)] + events, batch, quiet_seconds)
+}
+
+// A call for a step, and whatever happens before the next.
+data Visit { seconds: Few, meanwhile: Event? }
+
+// Generated events seldom make a finisher, so here each name tries to go through every step.
+test "the room agrees with a plain list when finishers are measured" (
+  journeys: [PerStep<Visit>; 6],
+  quiet_seconds: QuietSeconds?,
+  step_samples: FewSamples,
+) {
+  var events: List<Event> = []
+  for turn, journey in journeys {
+    name = Name.all[turn % 4]
+    events.append([:everyone_joins, :pass_seconds(1)])
+    for step in Step.all {
+      visit = journey.at(step)
+      events.append([:reach(name, step), :pass_seconds(visit.seconds), :everyone_joins])
+      if visit.meanwhile is some(event) { events.push(event) }
+    }
+
+    events.push(:leave(name))
+  }
+
+  compare(events, batch: 3, quiet_seconds, step_samples)
 }
 
 // Ann's later check-ins renew nothing, and the others are always ready to take her seat.
