@@ -5,8 +5,7 @@ import ./gauge { Gauge, Service }
 import ./pace { Pace }
 import ./room { Room, Timing }
 import ./steps { PerStep, Step, per_step }
-
-const timing = Timing { check_in_seconds: 120 }
+import ./units { SampleCount, Seconds }
 
 // Uploads are the bottleneck, at 1,800 applicants an hour.
 const services = PerStep {
@@ -18,11 +17,17 @@ const services = PerStep {
 // `steps_begun` is none while they're in line.
 data Person { ticket: Text, acts_at: Int, steps_begun: Int? = none, expects_entry_at: Int? = none }
 
+fn Person.is_applying(self, second: Int) -> Bool { @steps_begun is not none and @acts_at > second }
+
 type Rush {
+  timing: Timing = Timing { check_in_seconds: 120 },
+  step_samples: SampleCount? = none,
   hall: Room = Room.new(),
   people: List<Person> = [],
   gauges: PerStep<Gauge>,
   really_bears: PerStep<Int>,
+  really_takes: PerStep<Int>,
+  has_no_shows: Bool = false,  // One in five closes the tab on being admitted.
   rng: random.Rng,
   second: Int = 0,
   tally: Tally = Tally {},
@@ -34,11 +39,12 @@ fn Rush.new(crowd: Size, seed: u64) -> Rush {
   var rush = Rush {
     gauges: per_step(step => Gauge(services.at(step))),
     really_bears: per_step(step => Int(services.at(step).capacity)),
+    really_takes: per_step(step => Int(services.at(step).step_seconds)),
     rng: random.new(seed),
   }
 
   for n in 0..crowd {
-    _ = rush.hall.join("{n}", timing, max_tickets: 1_000_000)
+    _ = rush.hall.join("{n}", rush.timing, max_tickets: 1_000_000)
     rush.people.push(Person { ticket: "{n}", acts_at: 0 })
   }
 
@@ -48,15 +54,20 @@ fn Rush.new(crowd: Size, seed: u64) -> Rush {
 fn Rush.run(edit self, minutes: Int) -> Tally {
   for _ in 0..minutes * 60 {
     if @second % 5 == 0 { @probe() }
-    current = Pace.of(@hall.times_in_use(services, step_samples: none), @gauges)
-    @hall.tick(silence: 0s, timing)
-    expect @hall.expire(1, timing) == 0
-    @hall.admit(1000, current, silence: 0s, timing)
+    current = Pace.of(@hall.times_in_use(services, @step_samples), @gauges)
+    @hall.tick(silence: 0s, @timing)
+    expect @hall.expire(1000, @timing) == 0 or @has_no_shows
+    @hall.admit(1000, current, silence: 0s, @timing)
     for at in 0..@people.size {
       if @people[at].acts_at == @second { @act(at, current) }
+
+      // An open tab checks in between step calls.
+      if @second % @timing.check_in_seconds == 0 and @people[at].is_applying(@second) {
+        _ = @hall.check_in(@people[at].ticket, @timing)
+      }
     }
 
-    @tally.peak_uploads = max(@tally.peak_uploads, @hall.load(timing).upload)
+    @tally.peak_uploads = max(@tally.peak_uploads, @hall.load(@timing).upload)
     @second += 1
   }
 
@@ -65,7 +76,7 @@ fn Rush.run(edit self, minutes: Int) -> Tally {
 
 fn Rush.probe(edit self) {
   for step in Step.all {
-    users = @hall.count(:applying(step))
+    users = @hall.count_awake(:applying(step), @timing)
     response_ms = if users > @really_bears.at(step) { 1500 } else { 100 }
     @gauges.at(step).record(services.at(step), response_ms, users)
   }
@@ -75,8 +86,10 @@ fn Rush.act(edit self, at: Size, current: Pace) {
   edit person = @people[at]
   match person.steps_begun {
     none => {
-      applicant = @hall.check_in(person.ticket, timing) else panic("someone lost their place")
+      applicant = @hall.check_in(person.ticket, @timing) else panic("someone lost their place")
       if applicant.stage.has_session() {
+        if @has_no_shows and at % 5 == 0 { return }
+
         error = ((person.expects_entry_at else @second) - @second).abs()
         @tally.worst_estimate_error = max(@tally.worst_estimate_error, error)
         person.steps_begun = 0
@@ -84,22 +97,22 @@ fn Rush.act(edit self, at: Size, current: Pace) {
       } else {
         ahead = @hall.count_ahead(applicant)
         estimate =
-          @hall.estimate_seconds(ahead, current, timing) else panic("every service answers")
+          @hall.estimate_seconds(ahead, current, @timing) else panic("every service answers")
 
         // They remember the first estimate that they get.
         if person.expects_entry_at is none { person.expects_entry_at = @second + estimate }
 
-        person.acts_at += min(estimate, timing.check_in_seconds)
+        person.acts_at += min(estimate, @timing.check_in_seconds)
       }
     }
     some(3) => {
-      @hall.leave(person.ticket, timing, step_samples: none)
+      @hall.leave(person.ticket, @timing, @step_samples)
       @tally.finished += 1
     }
     some(begun) => {
       step = Step.all[begun]
-      expect @hall.reach_step(person.ticket, step, timing)
-      typical = services.at(step).step_seconds
+      expect @hall.reach_step(person.ticket, step, @timing)
+      typical = @really_takes.at(step)
       person.steps_begun = begun + 1
       person.acts_at += typical / 2 + @rng.below(typical + 1)
     }
@@ -132,4 +145,42 @@ test "admissions settle at what a weakened service bears, and rise again once it
   rush.really_bears.upload = 60
   _ = rush.run(minutes: 60)
   expect rush.run(minutes: 30).finished >= 900 * 2 / 3
+}
+
+// Lets the pace settle for an hour, and returns the next half, in which uploads bear 900.
+fn settled(take rush: Rush) -> Tally {
+  _ = rush.run(minutes: 60)
+  rush.run(minutes: 30)
+}
+
+fn with_no_shows(quiet_seconds: Seconds?) -> Tally {
+  var rush = Rush(3000, 1)
+  rush.has_no_shows = true
+  rush.timing = Timing { ..rush.timing, start_seconds: 600, quiet_seconds }
+  settled(rush)
+}
+
+fn with_identity_taking(seconds: Int, step_samples: SampleCount?) -> Tally {
+  var rush = Rush(3000, 1)
+  rush.really_takes.identity = seconds
+  rush.step_samples = step_samples
+  settled(rush)
+}
+
+test "no-shows slow the line less once they can go quiet" {
+  set_time_limit(120s)
+  expect with_no_shows(240).finished >= with_no_shows(none).finished * 3 / 2
+}
+
+test "measuring speeds the line up when identity takes twice its step_seconds" {
+  set_time_limit(120s)
+  expect with_identity_taking(240, none).finished < 900 * 2 / 3
+  expect with_identity_taking(240, 200).finished >= 900 * 3 / 4
+}
+
+test "measuring keeps uploads from being swamped when identity takes half its step_seconds" {
+  set_time_limit(120s)
+  expect with_identity_taking(60, none).peak_uploads > 60 * 5 / 4
+  measured = with_identity_taking(60, 200)
+  expect measured.peak_uploads <= 60 * 5 / 4 and measured.finished >= 900 * 3 / 4
 }
