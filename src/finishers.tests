@@ -1,6 +1,6 @@
 // Scenes in which those who finish set the step times.
 import tasks
-import server/scenarios { checkpoint, kill, start }
+import server/scenarios { checkpoint, kill, set_disk_fault, start, wait, wait_for }
 import ./scenes {
   adaptive_portal, check_in, gateway, join, leave, next_second, olga, pass_seconds, per_service,
   reach, restart_with_config, status, with_config, with_full_limits, with_worker,
@@ -151,6 +151,22 @@ test "those who finish together are each measured once, whatever fails or is rep
 
     // A fault may delay their leaving, which adds to their uploads.
     expect measured() == 2 and times_in_use()[..2] == [6, 7]
+  })
+}
+
+// Uploads bear two sessions by the old times, and eight by Ann's.
+test "a round that a finish overtakes goes by the new times" {
+  config = adaptive_portal.replace(`"upload": { "capacity": 100`, `"upload": { "capacity": 2`)
+  with_config(config, () => {
+    visit("ann", [("upload", 1), ("form", 4), ("identity", 3)])
+    for number in 1..=9 { _ = join("t{number}") }
+
+    // She leaves while the round is saving its tick, which is her fourth second on identity.
+    set_disk_fault(:slow(200ms))
+    wait(1100ms)
+    _ = leave("ann")
+    wait_for(2s, () => status().int_at("sessions") > 0)
+    expect status().int_at("sessions") == 8
   })
 }
 
