@@ -139,6 +139,10 @@ pub fn Room.count(self, stage: Stage) -> Size {
   @applicants.count_by(it => it.stage, stage_key(stage))
 }
 
+pub fn Room.has_session(self, ticket: Str) -> Bool {
+  @applicants.get(ticket) is some(applicant) and applicant.stage.has_session()
+}
+
 pub fn Room.session_count(self) -> Int {
   @count(:admitted)
     + @count(:applying(:identity))

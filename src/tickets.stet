@@ -25,10 +25,16 @@ pub fn add_routes(edit router: http.Router<Text>) {
 inline fn write(
   request: Request,
   caller: SignedIn<Text>,
+  ticket: Str,
   change: Edit<Room, Response>,
 ) -> Response {
   Silence.reset()
-  database.write(request, caller, change) catch e {
+  is_memory_short = is_memory_half_full()
+  database.write(request, caller, (room, tx) => {
+    // Timing a session's calls adds a few bytes to its row, for which the store might refuse them.
+    if is_memory_short and room.has_session(ticket) { tx.allow_when_full() }
+    change(edit room, edit tx)
+  }) catch e {
     if e.status >= 500 { Health.record_failure() }
     fail e
   }
@@ -81,7 +87,7 @@ fn join(caller: SignedIn<Text>, request: Request, ticket: Ticket) -> Response {
   Policy { timing, max_tickets, .. } = policy.current()
   ticket_limit = if is_memory_half_full() { 0 } else { max_tickets }
   gauges = Gauges.all()
-  write(request, caller, (room, _) => {
+  write(request, caller, ticket, (room, _) => {
     applicant = room.join(ticket, timing, ticket_limit) catch refusal {
       fail error.conflict(code: "{refusal}")
     }
@@ -93,7 +99,7 @@ fn join(caller: SignedIn<Text>, request: Request, ticket: Ticket) -> Response {
 fn check_in(caller: SignedIn<Text>, request: Request, ticket: Ticket) -> Response {
   timing = policy.current().timing
   gauges = Gauges.all()
-  write(request, caller, (room, _) => {
+  write(request, caller, ticket, (room, _) => {
     applicant = error.found(room.check_in(ticket, timing))
     http.json_of(200, standing(room, applicant, gauges, timing))
   })
@@ -102,7 +108,7 @@ fn check_in(caller: SignedIn<Text>, request: Request, ticket: Ticket) -> Respons
 // The gateway asks this before it passes a request on to the step's service.
 fn reach_step(caller: SignedIn<Text>, request: Request, ticket: Ticket, step: Step) -> Response {
   timing = policy.current().timing
-  write(request, caller, (room, _) => {
+  write(request, caller, ticket, (room, _) => {
     if not room.reach_step(ticket, step, timing) { fail error.conflict(code: "not_admitted") }
     http.empty(204)
   })
@@ -112,7 +118,7 @@ fn leave(caller: SignedIn<Text>, request: Request, ticket: Ticket) -> Response {
   claim before Room.leave(_, leaver) { leaver == ticket }
 
   Policy { timing, step_samples, .. } = policy.current()
-  write(request, caller, (room, _) => {
+  write(request, caller, ticket, (room, _) => {
     room.leave(ticket, timing, step_samples)
     http.empty(204)
   })

@@ -10,13 +10,13 @@ from harness import GATEWAY, OPERATOR, Client, start_portal, start_worker
 CONNECTIONS = 16
 
 
-def start_small_worker(service_url, check_in_seconds):
+def start_small_worker(service_url, check_in_seconds, memory="48M", data="data"):
     service = {"capacity": 10, "step_seconds": 60, "target_ms": 10_000}
     services = {name: service for name in ["identity", "form", "upload"]}
     timing = {"check_in_seconds": check_in_seconds, "grace_seconds": 3600, "idle_seconds": 7200}
     with open("config.json", "w") as file:
-        json.dump({"timing": timing, "services": services}, file)
-    return start_worker(service_url, STET_MEMORY="48M")
+        json.dump({"timing": timing, "step_samples": 1, "services": services}, file)
+    return start_worker(service_url, STET_MEMORY=memory, DATA=data)
 
 
 def join_until_refused():
@@ -58,8 +58,24 @@ def wait_until_all_are_away():
         time.sleep(0.2)
 
 
-def main():
-    service_url = start_portal()
+def join_until_admitted(tickets):
+    deadline = time.monotonic() + 60
+    while any(reply["state"] == "waiting" for reply in call_for_each(tickets, "PUT").values()):
+        assert time.monotonic() < deadline, "they weren't admitted"
+        time.sleep(0.2)
+
+
+def reconnect_until_refused(tickets):
+    def reconnect_some(first):
+        gateway = Client(GATEWAY)
+        share = list(tickets)[first::CONNECTIONS]
+        return any(gateway.send("POST", f"/tickets/{it}/check-in")[0] == 507 for it in share)
+
+    with ThreadPoolExecutor(CONNECTIONS) as pool:
+        assert any(list(pool.map(reconnect_some, range(CONNECTIONS)))), "memory never filled"
+
+
+def everyone_can_reconnect(service_url):
     worker = start_small_worker(service_url, check_in_seconds=1)
     try:
         # Those who are away take less memory, so the worst case is to fill it with them.
@@ -90,4 +106,30 @@ def main():
         worker.kill()
 
 
-main()
+def sessions_go_on_after_a_restart_with_too_little_memory(service_url):
+    worker = start_small_worker(service_url, check_in_seconds=1, data="squeezed")
+    try:
+        applicants = ["ann", "bob", "cy"]
+        join_until_admitted(applicants)
+        line = join_until_refused()
+        wait_until_all_are_away()
+        line |= join_until_refused()
+        wait_until_all_are_away()
+
+        worker.kill()
+        worker.wait()
+        worker = start_small_worker(service_url, 300, memory="36M", data="squeezed")
+        for step in ["identity", "form", "upload"]:
+            reconnect_until_refused(line)
+            call_for_each(applicants, "POST", f"/steps/{step}", status=204)
+            call_for_each(applicants, "POST", "/check-in")
+
+        call_for_each(applicants, "DELETE", status=204)
+        assert Client(OPERATOR).call("GET", "/status")["measured"] == 1
+    finally:
+        worker.kill()
+
+
+portal_url = start_portal()
+everyone_can_reconnect(portal_url)
+sessions_go_on_after_a_restart_with_too_little_memory(portal_url)
