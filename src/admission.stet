@@ -36,6 +36,7 @@ fn Room.start_session(edit self, ticket: Str, applicant: Applicant, timing: Timi
     and now.stage is :admitted
     and now.number == applicant.number
     and now.reminders == 0
+    and now.heard_at == @call_clock
     and now.deadline == applicant.deadline + timing.grace_seconds + timing.start_seconds
   claim @applicants.differs_only_at(old @applicants, ticket)
   claim @has_more_sessions(old self, 1)
@@ -86,6 +87,7 @@ spec fn Room.has_only_admitted_since(self, before: Room, timing: Timing) -> Bool
         and now.stage is :admitted
         and now.number == was.number
         and now.reminders == 0
+        and now.heard_at == @call_clock
         and now.deadline == was.deadline + timing.grace_seconds + timing.start_seconds
   }
 }
@@ -105,7 +107,16 @@ spec fn Room.has_passed_nobody_since(self, before: Room) -> Bool {
 }
 
 // Whether the operator and the portal allow the sessions that there are, and `newcomers` more.
-spec fn Room.has_space_for(self, newcomers: Int, pace: Pace) -> Bool {
+// The portal counts those that weren't quiet `before`, and all that have been admitted since.
+spec fn Room.has_space_for(self, newcomers: Int, before: Room, pace: Pace, timing: Timing) -> Bool {
+  load = before.load(timing)
+  admitted = @headcount(:admitted) - before.headcount(:admitted)
+  awake = Crowd {
+    identity: newcomers + admitted + load.identity,
+    form: load.form,
+    upload: load.upload,
+  }
+
   crowd = Crowd {
     identity: newcomers + @headcount(:admitted) + @headcount(:applying(:identity)),
     form: @headcount(:applying(:form)),
@@ -113,7 +124,7 @@ spec fn Room.has_space_for(self, newcomers: Int, pace: Pace) -> Bool {
   }
 
   not @is_draining
-    and pace.has_capacity(crowd)
+    and pace.has_capacity(awake)
     and if @max_sessions is some(limit) { crowd.total() <= limit }
 }
 
@@ -124,13 +135,13 @@ pub fn Room.admit(edit self, batch: Headcount, pace: Pace, silence: Duration, ti
   claim @has_passed_nobody_since(old self)
 
   // If it admits anyone, then all of the sessions, old and new, fit within every limit.
-  claim @has_space_for(0, pace) or identical(self, old self)
+  claim @has_space_for(0, old self, pace, timing) or identical(self, old self)
 
   // It only leaves someone waiting in a pause, after a whole batch, or if one more wouldn't fit.
   claim @headcount(:admitted) <= (old self).headcount(:admitted) + batch
   claim @headcount(:admitted) == (old self).headcount(:admitted) + batch
     or (old self).is_paused(silence, timing)
-    or not @has_space_for(1, pace)
+    or not @has_space_for(1, old self, pace, timing)
     or every ticket: Text { @holder(ticket)?.stage is not some(:waiting) }
 
   if @is_paused(silence, timing) { return }

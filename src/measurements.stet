@@ -1,6 +1,35 @@
 // How long applicants really spend on each step.
 part of room
 
+spec fn Applicant.has_called(self, step: Step) -> Bool {
+  @spent is some(spent) and (spent.at(step) is not none or @stage == :applying(step))
+}
+
+spec fn Applicant.has_called_every_step(self) -> Bool {
+  @stage is :applying(_) and @has_called(:identity) and @has_called(:form) and @has_called(:upload)
+}
+
+// Their total on a step, if their next call comes at `now`.
+spec fn Applicant.seconds_on(self, step: Step, now: Int, timing: Timing) -> Int {
+  spent = @spent else return 0
+  earlier = spent.at(step) else 0
+  if @stage != :applying(step) { return earlier }
+  if timing.quiet_seconds is some(quiet) and now > @heard_at + quiet { return earlier + quiet }
+  earlier + now - @heard_at
+}
+
+spec fn Applicant.has_timed_call_since(self, was: Applicant, now: Int, timing: Timing) -> Bool {
+  @heard_at == now and match @spent {
+    none => was.spent is none
+    some(spent) => was.spent is not none and every step: Step {
+      match spent.at(step) {
+        none => not was.has_called(step)
+        some(seconds) => was.has_called(step) and seconds == was.seconds_on(step, now, timing)
+      }
+    }
+  }
+}
+
 // Adds the gap since a session's last call to the step that it was on.
 fn Applicant.record_call(edit self, now: Int, timing: Timing) {
   gap = now - @heard_at
@@ -13,6 +42,7 @@ fn Applicant.record_call(edit self, now: Int, timing: Timing) {
 
 // Returns a leaver's total on each step, or none if they aren't a finisher.
 fn Applicant.totals(self) -> PerStep<Int>? {
+  if @stage is not :applying(_) { return none }
   spent = try @spent
   PerStep { identity: try spent.identity, form: try spent.form, upload: try spent.upload }
 }
@@ -37,10 +67,31 @@ pub fn Room.times_in_use(
   services: PerStep<Service>,
   step_samples: SampleCount?,
 ) -> PerStep<Seconds> {
+  claim every step: Step {
+    match step_samples {
+      none => result.at(step) == services.at(step).step_seconds
+      some(samples) =>
+        is_mean(result.at(step), @measured(samples), step, samples, services.at(step).step_seconds)
+    }
+  }
+
   configured = per_step(step => services.at(step).step_seconds)
   samples = step_samples else return configured
   finishers = @measured(samples)
   per_step(step => mean_seconds(finishers, step, samples, configured.at(step)))
+}
+
+// Whether `seconds` is the mean of `samples` totals, rounded up.
+spec fn is_mean(
+  seconds: Int,
+  finishers: [PerStep<Int>],
+  step: Step,
+  samples: Int,
+  configured: Int,
+) -> Bool {
+  sum = finishers.sum(totals => max(1, min(totals.at(step), min(10 * configured, 86_400))))
+    + (samples - finishers.size) * configured
+  (seconds - 1) * samples < sum <= seconds * samples
 }
 
 fn mean_seconds(
@@ -50,6 +101,9 @@ fn mean_seconds(
   configured: Seconds,
 ) -> Seconds {
   require finishers.size <= samples
+
+  claim is_mean(result, finishers, step, samples, configured)
+  claim result <= 10 * configured
 
   longest = min(10 * configured, 86_400)
   measured = finishers.sum(totals => totals.at(step).clamp(1, longest))

@@ -150,14 +150,32 @@ pub fn Room.session_count(self) -> Int {
     + @count(:applying(:upload))
 }
 
-// Counts the sessions at a stage that aren't quiet. Nobody is ever marked as quiet, so going quiet
-// can't change a session.
-pub fn Room.count_awake(self, stage: Stage, timing: Timing) -> Size {
+// The sessions at a stage that aren't quiet. Nobody is ever marked as quiet, so going quiet can't
+// change a session.
+fn Room.awake(
+  self,
+  stage: Stage,
+  quiet_seconds: Seconds,
+) -> store.Iter<Text, Applicant, store.InMemory, store.ByIndex<(Text, Int)>> {
   require stage.has_session()
 
-  quiet_seconds = timing.quiet_seconds else return @count(stage)
+  claim every ticket: Text {
+    result.to_list().any(row => row.0 == ticket)
+      == (@holder(ticket) is some(session)
+        and session.stage == stage
+        and @call_clock - session.heard_at <= quiet_seconds)
+  }
+
   key = stage_key(stage)
-  @applicants.all_by(it => it.heard).under(key).from((key, @call_clock - quiet_seconds)).count()
+  @applicants.all_by(it => it.heard).from((key, @call_clock - quiet_seconds)).through(key)
+}
+
+pub fn Room.count_awake(self, stage: Stage, timing: Timing) -> Size {
+  // The store claims nothing about counting a range of an index, so the other case is only tested.
+  claim if timing.quiet_seconds is none { result == min(@headcount(stage), 1 << 50) }
+
+  quiet_seconds = timing.quiet_seconds else return @count(stage)
+  @awake(stage, quiet_seconds).count()
 }
 
 // Those who haven't begun may reach the identity service at any moment.
@@ -187,6 +205,10 @@ pub fn Room.seconds_left(self, applicant: Applicant) -> Int { max(applicant.dead
 spec fn Applicant.is_renewal_of(self, was: Applicant, room: Room, timing: Timing) -> Bool {
   clock = room.clock
   present_until = clock + 2 * timing.check_in_seconds
+  if was.stage.has_session() and not @has_timed_call_since(was, room.call_clock, timing) {
+    return false
+  }
+
   match was.stage {
     :waiting => @stage is :waiting and @deadline == max(was.deadline, present_until)
     :away => @stage is :waiting and @deadline == present_until
@@ -286,6 +308,12 @@ pub fn Room.reach_step(edit self, ticket: Str, step: Step, timing: Timing) -> Bo
       and @holder(ticket) is some(now)
       and now.stage == :applying(step)
       and now.last_step_at == @step_clock
+      and if was.stage is :admitted {
+        now.heard_at == @call_clock
+          and now.spent is some(PerStep { identity: none, form: none, upload: none })
+      } else {
+        now.has_timed_call_since(was, @call_clock, timing)
+      }
       and now.deadline == if was.stage is :admitted { renewed } else { max(was.deadline, renewed) }
   } else {
     identical(self, old self)
@@ -311,6 +339,15 @@ pub fn Room.reach_step(edit self, ticket: Str, step: Step, timing: Timing) -> Bo
 
 pub fn Room.leave(edit self, ticket: Str, timing: Timing, step_samples: SampleCount?) {
   claim @holder(ticket) is none and @applicants.differs_only_at(old @applicants, ticket)
+  claim if step_samples is not none
+      and (old self).holder(ticket) is some(was)
+      and was.has_called_every_step() {
+    @last_finish == old @last_finish + 1
+      and @finishers.row(@last_finish) is some(totals)
+      and every step: Step { totals.at(step) == was.seconds_on(step, @call_clock, timing) }
+  } else {
+    @last_finish == old @last_finish and identical(@finishers, old @finishers)
+  }
 
   var leaver = @applicants.get(ticket) else return
   @last_to_leave = leaver.number

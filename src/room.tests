@@ -161,6 +161,33 @@ test "nobody is marked away before their deadline, or without a grace period" {
   expect not may_change(silent, ann_at(:away))
 }
 
+test "a finisher is added once, as their session is removed, and is never edited" {
+  var before = Room { last_number: 1, last_finish: 1 }
+  before.applicants.put("ann", ann_at(:applying(:upload)))
+  before.finishers.put(1, per_step(_ => 5))
+  var after = copy before
+  after.last_finish = 2
+  after.finishers.put(2, per_step(_ => 6))
+  expect not is_allowed(before, after, "gateway")
+
+  after.leave("ann", Timing {}, step_samples: none)
+  expect is_allowed(before, after, "gateway")
+  after.finishers.put(each(1, 3), per_step(_ => 6))
+  expect not is_allowed(before, after, "gateway")
+}
+
+test "forgetting the finishers touches nobody" {
+  var before = Room { last_number: 1, last_finish: 1 }
+  before.applicants.put("ann", ann_at(:waiting))
+  before.finishers.put(1, per_step(_ => 5))
+  var after = copy before
+  after.forget_finishers()
+  expect is_allowed(before, after)
+
+  after.applicants.put("ann", ann_at(:admitted))
+  expect not is_allowed(before, after)
+}
+
 test "a shorter timing takes back no time that was promised" {
   shorter = Timing { check_in_seconds: 1, grace_seconds: 1, idle_seconds: 3 }
   ann = ann_at(each(:waiting, :applying(:form)))

@@ -143,6 +143,30 @@ pub Room is saved_state.Stored {
     )
     proved require kept_applicants
 
+    // A session that's removed can't finish again.
+    measured_once = tx.keeps_rule(
+      "a finisher is added once, as their session is removed, and is never edited",
+      after.finishers.all_changes(before.finishers, (number, was, now) => {
+        now is none
+          or was is none
+            and number == after.last_finish == before.last_finish + 1
+            and after.applicants.size() == before.applicants.size() - 1
+      }),
+    )
+    proved require measured_once
+
+    has_same_finishers = after.finishers.all_changes(before.finishers, (_, _, _) => false)
+    kept_others = tx.keeps_rule(
+      "a change to the measurements touches nobody but a finisher who is leaving",
+      has_same_finishers or after.applicants.all_changes(before.applicants, (_, was, now) => {
+        now is none
+          and was is some(leaver)
+          and leaver.stage is :applying(_)
+          and after.last_to_leave == leaver.number
+      }),
+    )
+    proved require kept_others
+
     // This is only guarded, since a proof doesn't know that a signed-in caller has a name.
     tx.guard_rule(
       "the worker removes nobody before their deadline, unless a caller asks it to",
