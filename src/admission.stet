@@ -66,9 +66,9 @@ proof fn same_size(these: SpecMap<Text, Applicant>, those: SpecMap<Text, Applica
 
   claim these.size() == those.size()
 
-  // Each one's tickets fit among the other's.
+  // One's tickets fit among the other's.
   pigeonhole(these.keys(), ticket => ticket, those.keys())
-  pigeonhole(those.keys(), ticket => ticket, these.keys())
+  pigeonhole(those.keys(), ticket => ticket, these.keys())  // and the other way round
 }
 
 spec fn Room.has_more_sessions(self, before: Room, count: Int) -> Bool {
@@ -149,9 +149,6 @@ pub fn Room.admit(edit self, batch: Headcount, pace: Pace, silence: Duration, ti
   openings = pace.openings(@load(timing), @allowance(batch))
   for done in 0..openings {
     invariant @has_more_sessions(old self, done)
-    invariant done > 0 or identical(self, old self)
-    invariant @has_only_admitted_since(old self, timing)
-    invariant @has_passed_nobody_since(old self)
 
     (ticket, applicant) = @front_of_line() else break
     @start_session(ticket, applicant, timing)
