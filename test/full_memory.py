@@ -5,9 +5,8 @@ import secrets
 import time
 from concurrent.futures import ThreadPoolExecutor
 
-from harness import GATEWAY, OPERATOR, Client, start_portal, start_worker
-
-CONNECTIONS = 16
+from harness import CONNECTIONS, GATEWAY, OPERATOR, Client
+from harness import call_for_each, join_until_admitted, start_portal, start_worker
 
 
 def start_small_worker(service_url, check_in_seconds, memory="48M", data="data"):
@@ -36,32 +35,12 @@ def join_until_refused():
         return dict(pair for share in pool.map(join_some, range(CONNECTIONS)) for pair in share)
 
 
-def call_for_each(tickets, method, suffix="", status=200):
-    """Returns each ticket's reply."""
-
-    def call_for_share(first):
-        gateway = Client(GATEWAY)
-        share = list(tickets)[first::CONNECTIONS]
-        return [(it, gateway.call(method, f"/tickets/{it}{suffix}", status)) for it in share]
-
-    with ThreadPoolExecutor(CONNECTIONS) as pool:
-        shares = pool.map(call_for_share, range(CONNECTIONS))
-        return dict(pair for share in shares for pair in share)
-
-
 def wait_until_all_are_away():
     operator, gateway = Client(OPERATOR), Client(GATEWAY)
     deadline = time.monotonic() + 60
     while operator.call("GET", "/status")["waiting"] > 0:
         assert time.monotonic() < deadline, "the rounds have stopped"
         gateway.call("POST", "/tickets/nobody/check-in", status=404)  # so that there's no pause
-        time.sleep(0.2)
-
-
-def join_until_admitted(tickets):
-    deadline = time.monotonic() + 60
-    while any(reply["state"] == "waiting" for reply in call_for_each(tickets, "PUT").values()):
-        assert time.monotonic() < deadline, "they weren't admitted"
         time.sleep(0.2)
 
 

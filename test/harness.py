@@ -5,10 +5,13 @@ import json
 import os
 import subprocess
 import threading
+import time
+from concurrent.futures import ThreadPoolExecutor
 
 PORT = int(os.environ["PORT"])
 GATEWAY = "gateway-token-0123456789"
 OPERATOR = "operator-token-0123456789"
+CONNECTIONS = 16
 
 
 class HealthyService(http.server.BaseHTTPRequestHandler):
@@ -42,6 +45,26 @@ class Client:
         actual, reply = self.send(method, path)
         assert actual == status, (method, path, actual, reply)
         return reply
+
+
+def call_for_each(tickets, method, suffix="", status=200):
+    """Returns each ticket's reply."""
+
+    def call_for_share(first):
+        gateway = Client(GATEWAY)
+        share = list(tickets)[first::CONNECTIONS]
+        return [(it, gateway.call(method, f"/tickets/{it}{suffix}", status)) for it in share]
+
+    with ThreadPoolExecutor(CONNECTIONS) as pool:
+        shares = pool.map(call_for_share, range(CONNECTIONS))
+        return dict(pair for share in shares for pair in share)
+
+
+def join_until_admitted(tickets):
+    deadline = time.monotonic() + 60
+    while any(reply["state"] == "waiting" for reply in call_for_each(tickets, "PUT").values()):
+        assert time.monotonic() < deadline, "they weren't admitted"
+        time.sleep(0.2)
 
 
 def start_worker(service_url, **settings):
