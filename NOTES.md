@@ -36,7 +36,7 @@ None.
 - `ahead` counts only those who are present, so it can grow when someone reconnects.
 - An estimate assumes that the portal runs at its ceilings, so it errs on the short side, and by more while a service is slow. It's null during a drain, a service's outage or a limit of 0.
 - A service that's slow even when idle still gets one applicant at a time.
-- A restart with too little memory for the saved line can make the worker refuse reconnections.
+- A restart with too little memory for the saved line can make the worker refuse reconnections to the line. It still takes a session's calls.
 - At most 1,000 people are admitted in a second.
 - The operator's limit and a drain survive a restart. What the probes have learned doesn't: each limit starts again at half its capacity.
 - The worker saves a heartbeat once a second, even when the room is empty. `/healthz` says 503 if none has been saved for 4 seconds, and for 3 seconds after a heartbeat or a call for a ticket couldn't be saved, even for lack of memory.

@@ -32,9 +32,10 @@ An operator's token can also make these, and a token that's in both lists is an 
 
 | Call | What it does |
 |-|-|
-| `GET /status` | Shows whether the line is `open`, `draining` or `drained`, whether it `is_paused`, its counts, and each service's response time, limit, load and forecast |
+| `GET /status` | Shows whether the line is `open`, `draining` or `drained`, whether it `is_paused`, its counts, and each service's response time, limit, load, forecast and time in use (`step_seconds`). `quiet` is how many of the `sessions` are quiet, and `measured` is how many finishers are in the mean |
 | `PUT /limit`, `DELETE /limit` | Sets a limit on sessions, as in `{"max_sessions":500}`, or lifts it |
 | `PUT /drain`, `DELETE /drain` | Stops joins and admissions while those admitted finish, or reopens the line |
+| `DELETE /measurements` | Forgets the finishers so far. Use it after a portal outage, which spoils their times |
 
 `GET /healthz` needs no token. It says 503 within 5 seconds if the disk fails or hangs, and 200 within 5 seconds of its recovery, even if nobody calls. A failed probe, a drain or a pause doesn't make it unhealthy.
 
@@ -51,13 +52,15 @@ It's read at startup, and config.json is an example.
 | Setting | Default | Meaning |
 |-|-|-|
 | `services.S.capacity` | required | How many applicants the service bears at once on a good day. The worker aims for this, but chance alone can bring a third more, and a crowd that moves in step nearly twice as many (below), so leave some margin |
-| `services.S.step_seconds` | required | How long an applicant typically spends on that step |
+| `services.S.step_seconds` | required | How long an applicant typically spends on that step. With `step_samples`, it's a first guess |
 | `services.S.target_ms` | required | A slower probe means that it's struggling. After four times this, the probe has failed |
 | `timing.check_in_seconds` | 15 | Someone who's silent for two of these is *away*, and others may pass them |
 | `timing.grace_seconds` | 120 | How long they can be away and keep their place |
 | `timing.start_seconds` | 60 | An unused session lasts this much longer than the place would have. As many check-ins as it takes to fill this time (4 by default) renew it as they would a place, and later ones don't, so it can then lapse even within a grace period |
 | `timing.idle_seconds` | 900 | How long a session that has begun lasts with no check-in or step |
 | `timing.stall_seconds` | 3,600 | How long after its last step call a check-in or repeated join still renews a begun session. A later one answers `admitted` but moves no deadline, so the session runs out, even within a grace period. Sessions saved before this setting existed count from the upgrade |
+| `timing.quiet_seconds` | off | How long a session can go with no call and keep its reserved capacity. It has to be at least twice `check_in_seconds` |
+| `step_samples` | off | How many of the latest finishers set the step times, from 1 to 1,000 |
 | `max_tickets` | 200,000 | How many places and sessions there may be. The line is also full while half of the memory limit (`STET_MEMORY`, or else the container's or the machine's) is in use |
 
 On four cores it answered 15,000 to 25,000 calls a second, and held a million short tickets in 160 MB. The longest take 1.5 KB each. If you raise `max_tickets`, raise `check_in_seconds` in proportion.
@@ -67,11 +70,15 @@ On four cores it answered 15,000 to 25,000 calls a second, and held a million sh
 - **Each service has a limit** (src/gauge.stet). A slow or failed probe cuts it by a quarter, and a good one adds 5% of the capacity. Six bad probes in a row also lower its ceiling toward the load at which the trouble began, and that recovers over an hour or two of use. While a service's last probe has failed, nobody is admitted.
 - **Each service has a forecast** (src/pace.stet). If 300 people are on a 10-minute form, 30 a minute will reach a 2-minute upload, which should then expect 60 at once.
 - **Once a second** (src/rounds.stet), the room (src/admission.stet) admits as many from the front as keep every forecast within its limit.
+- **A session is *quiet*** once more than `quiet_seconds` have passed since its admission or its last call. It then counts in no service's load, forecast or ceiling. It keeps its deadline, counts toward the operator's limit, and holds up a drain. Any join, check-in or step call wakes it, even if that puts a service over its limit.
+- **Each step has a *time in use*** (src/measurements.stet), for forecasts, admissions and estimates. That's its `step_seconds`, or with `step_samples`, the mean over that many of the latest finishers, rounded up. Each one who is missing counts as `step_seconds`. Measurements survive a restart.
+- **A *finisher*** has called all three steps, and ends by `DELETE`. Their time on a step is the total of their visits, to which each gap between calls adds at most `quiet_seconds`. It counts as at least 1, and at most ten times `step_seconds` or 86,400, whichever is less.
 
-The forecast can be too low in two ways:
+The forecast can be too low in three ways:
 
-- **An empty portal is filled at once,** but the forecast treats that group as if it were spread out. With config.json, uploads (capacity 300) peaked at 322 when step times varied by ±50%, and at 500 when they didn't vary. With steps of 30, 600 and 300 seconds it was 335 and 552, and 416 at ±25%.
-- **`step_seconds` is trusted.** When uploads took twice that long, 611 people were on them at once.
+- **An empty portal is filled at once,** but the forecast treats that group as if it were spread out. With config.json's services and no measuring, uploads (capacity 300) peaked at 322 when step times varied by ±50%, and at 500 when they didn't vary. With steps of 30, 600 and 300 seconds it was 335 and 552, and 416 at ±25%.
+- **Nothing is learned until people finish.** Until then, or without `step_samples`, `step_seconds` is trusted. When uploads took twice that long, unmeasured, 611 people were on them at once.
+- **Many quiet sessions that wake together can overload a service,** since others may have been admitted in their stead. Nobody is thrown out, and newcomers wait until it has passed.
 
 ## What's proved
 
@@ -84,26 +91,32 @@ These take the store and its indexes on trust. Times are on the room's clock, wh
 - Nobody joins or is admitted during a drain. Setting a limit or a drain changes nobody's place or session.
 - The clock only moves forward, by a second at a time. No deadline is brought forward, except that returning from being away, or a session's first step, starts a new one.
 - Nobody is marked away or removed before their deadline, or removed straight from the line without being away first. The one exception is whoever the room records as having left. Only the room's own code can record that, and it does so just for the ticket that a `DELETE` names.
+- A finisher is measured only in the change that removes their session, and just once. No change to the measurements touches anyone else's place or session.
 
 **Of each action:**
 
 - A check-in restores a place that's still held, and renews a session, though an unused one only as often as `start_seconds` allows, and a begun one only within `stall_seconds` of its last step call. Joining again does the same. Neither can extend a begun session to more than `stall_seconds` plus `idle_seconds` after that call. Every step call renews the session and starts that count again, and no other route or job can make one. A join is refused only to a newcomer, and only if the line is closed or full. Anyone with a session can move between steps, even during a drain. Leaving removes that ticket. None of these touches another ticket.
+- Those answers and deadlines are the same whether or not the session was quiet. Admission, and every join, check-in or step call for a session, records that it was heard from.
+- Each such call adds the gap since the last one, up to `quiet_seconds`, to the step that the session was on. Leaving saves its totals just if `step_samples` is set and it has called all three steps, unless it began before calls were timed.
+- Given the finishers who are in the mean, each time in use is as described above. Without `step_samples`, it's `step_seconds`.
 - Expiry marks someone who was waiting as away, with the whole grace period to come, and removes anyone else who is overdue. Unless it fills its batch, it leaves nobody overdue. A tick adds a second unless the room is empty or paused.
 - Given how long the gateway has been silent, the room is paused just when the rule above says, and then neither a tick nor admission changes anything.
-- If admission lets anyone in, then every service's limit covers its forecast for all of the sessions, old and new. It only leaves someone waiting during a drain or a pause, after a full batch, or if one more would break a service's limit or the operator's.
+- The sessions that are picked out for a service's load are just those that aren't quiet. With `quiet_seconds` set, counting them is only tested.
+- If admission lets anyone in, then every service's limit covers its forecast for that load and the new sessions, by the step times that it was given. It only leaves someone waiting during a drain or a pause, after a full batch, or if one more would break a service's limit or the operator's.
 - A service's forecast is the fewest seats that hold those who are there and keep up with each earlier step, or else hold everyone who could still arrive. There are no openings if a service is already over its limit, and always some for an empty portal that works.
 - A good probe raises a service's limit unless it's at its ceiling, and a bad one lowers it, but not below one. After a failed one, it counts as zero.
 
-**Checked at run time:** no change removes someone before their deadline unless a signed-in caller made it. A config whose sessions could lapse within the grace period is refused at startup.
+**Checked at run time:** no change removes someone before their deadline unless a signed-in caller made it. A config whose sessions could lapse within the grace period, or go quiet within two check-ins, is refused at startup.
 
 **Only tested:**
 
-- The round: that it comes once a second, stands still during downtime, expires every batch before it admits, and uses the latest limits. So it's only tested that "marked present" means recently heard from, in real time.
+- The round: that it comes once a second, stands still during downtime, expires every batch before it admits, and uses the latest limits and times in use. So it's only tested that "marked present" means recently heard from, in real time.
 - Which calls end the gateway's silence, and that the round and `/status` are told its true length.
-- That the forecast resembles what a crowd really does. It assumes a steady flow at the configured `step_seconds`, and is tried on a simulated opening day.
+- That the forecast resembles what a crowd really does. It assumes a steady flow at the times in use, and is tried on simulated opening days, including some with no-shows or a wrong `step_seconds`.
+- That the finishers in the mean are the latest ones, and that `DELETE /measurements` forgets them all.
 - That the routes pass on the right ticket, step and settings, and their replies, including `ahead`, `expires_in_seconds` and the estimates.
-- That sessions in older data get the whole of `stall_seconds`.
-- That newcomers leave enough memory for everyone else to reconnect.
-- The probes, the ceiling, `/healthz`, sign-in, and that places, sessions, the operator's limit and a drain survive a crash.
+- That sessions in older data get the whole of `stall_seconds` and `quiet_seconds`, and aren't measured if they had begun.
+- That newcomers leave enough memory for everyone else to reconnect, and that a session's calls are taken even when it's full.
+- The probes, the ceiling and its leaving out quiet sessions, `/healthz`, sign-in, and that places, sessions, measurements, the operator's limit and a drain survive a crash.
 
 The tests include a plain model that's compared with the real store and rounds, thousands of applicants dropped at once, and the whole worker under disk and network faults and short of memory.
