@@ -1,7 +1,8 @@
 # Notes
 
 ## Open questions
-None.
+- **May `back_in_seconds` outlast rule 8?** Its ticket sets no bound but 3,600 seconds a call, so a tab that kept asking could hold a session, and a drain, for ever. The ticket doesn't lift rule 8, so the rule wins: a hold stops at `stall_seconds` plus `idle_seconds` after the last step call, and the reply says so. At the default timings, half an hour is cut short only if the last step call was over 45 minutes ago. A step call just before asking gets the whole time, unless those two settings add up to less.
+- **Should rule 12 cover a session that hasn't begun?** Its first step starts a new deadline of `idle_seconds`, as it always has. That can come before the one it was told, though only if `idle_seconds` is less than two check-ins plus `grace_seconds` and `start_seconds` (210 by default), or a restart has shortened the timings. I left that, since the ticket changes nothing for such a session.
 
 ## Rules that must always hold
 1. Nobody who arrived after me is admitted while I'm present and still waiting.
@@ -11,9 +12,11 @@ None.
 5. Unless I'm quiet, nobody is admitted into capacity that I'm predicted to need, by the times in use.
 6. Once a drain begins, nobody joins or is admitted, and I can still finish my application.
 7. However long a pause lasts, it takes no time from my place or session, and nobody is admitted during it.
-8. Check-ins alone never hold a begun session for more than `stall_seconds` plus `idle_seconds` after its last step call, under unchanged timings.
+8. Check-ins alone never hold a begun session for more than `stall_seconds` plus `idle_seconds` after its last step call, under unchanged timings. That includes those with `back_in_seconds`.
 9. Going quiet never costs me my session or a second of it. While it's held, my next call is answered as if I had never been quiet, however full the portal is.
 10. Each finish is measured at most once, and no change in the times in use alters anyone's place or session.
+11. Saying that I'll be back never leaves me less time than a plain check-in would, and changes nobody else's deadline.
+12. Unless I leave, my session is held for as long as a reply's `expires_in_seconds` says. The one exception is that a first step starts a new deadline.
 
 ## Other rules that a user would notice
 - A drain stops admissions as well as joins, so the "current applicants" who finish are those already admitted. Those waiting keep their places while they check in, in case the line reopens.
@@ -29,6 +32,8 @@ None.
 - Deadlines count the worker's one-second rounds, so they stretch while it's down, paused or unable to save, and changing the machine's clock doesn't move them.
 - The silence that leads to a pause is measured in real time, and its first `check_in_seconds` count against everyone, as they do again after each restart. A call ends it even if it's made with an operator's token, or can't be saved.
 - A restart with shorter timings brings no deadline forward, even for those who then check in. Returning from being away, or taking a first step, starts a new deadline by the current timings.
+- `back_in_seconds` holds a begun session even after `stall_seconds`, when a plain check-in renews nothing, but only as far as rule 8 allows. It isn't a step call, so it doesn't start that count again.
+- A check-in that gets 400 for its `back_in_seconds` isn't well-formed, so it neither wakes a session nor ends the gateway's silence.
 - A ticket that has left or lapsed may join again, at the back.
 - A session that hasn't begun counts as load on the identity service, so many no-shows slow the line until they go quiet. A tab that keeps checking in is never quiet, even once its check-ins renew nothing.
 - Steps may come in any order, and a session that keeps making step calls has no greatest length.
