@@ -13,7 +13,7 @@ import ./gauge { Service }
 import ./panels { warm_up }
 import ./policy { Policy }
 import ./portal { Gauges, Panel }
-import ./room { Refusal, Timing, database }
+import ./room { BackInSeconds, Refusal, Timing, database }
 import ./rounds { run_round }
 import ./steps { PerStep, Step }
 
@@ -46,12 +46,14 @@ type Few = Int where 0 <= it <= 4
 type SmallBatch = Int where 1 <= it <= 3
 type FewSamples = Int where 1 <= it <= 3
 type QuietSeconds = Int where 2 <= it <= 4
+type ShortAbsence = Int where 1 <= it <= 10
 
 type Event =
   | join(Name)
   | everyone_joins
   | crowd_joins  // 19 others, who bring the line to around the length that pauses
   | check_in(Name)
+  | back_in(Name, ShortAbsence)
   | reach(Name, Step)
   | leave(Name)
   | pass_seconds(Few)
@@ -66,6 +68,7 @@ data Person {
   step: Step? = none,
   on_step_for: Int = 0,  // since their last step call
   unheard_for: Int = 0,  // since their admission or any call, even one that renewed nothing
+  due_back_in: Int = 0,  // This goes below zero once they're late.
   steps_called: Set<Step> = Set(),
   seconds_spent: List<Step> = [],  // the step that they were on, for each second that counts
 }
@@ -80,6 +83,8 @@ fn Person.is_quiet(self, timing: Timing) -> Bool {
 fn Person.longest_silence(self) -> Int {
   if @step is not none { 6 } else if @is_admitted { 2 + 3 + 2 } else { 3 + 3 }
 }
+
+fn Person.seconds_left(self) -> Int { max(@longest_silence() - @silent_for, @due_back_in) }
 
 // `people` is in order of arrival.
 data Model {
@@ -124,13 +129,17 @@ fn Model.has_space(self) -> Bool {
   not @is_draining and Step.all.all(service => @can_take_another(service))
 }
 
-fn Model.hear_from(edit self, name: Str) -> Bool {
+fn Model.hear_from(edit self, name: Str, back_in_seconds: BackInSeconds? = none) -> Bool {
   edit person = @people.first_where(it => it.name == name) else return false
   person.unheard_for = 0
   if not person.is_admitted {
     person.silent_for = 0
   } else if person.step is not none {
     if person.on_step_for <= 3 { person.silent_for = 0 }
+    for second in 1..=(back_in_seconds else 0) {
+      if person.on_step_for + second > 3 + 6 { break }
+      person.due_back_in = max(person.due_back_in, second)
+    }
   } else {
     // The first two give back all but the two seconds for beginning.
     person.times_told += 1
@@ -170,12 +179,13 @@ fn Model.pass_second(edit self, batch: SmallBatch) {
     person.silent_for += 1
     person.on_step_for += 1
     person.unheard_for += 1
+    person.due_back_in -= 1
     if person.step is some(step) and not person.is_quiet(@timing) {
       person.seconds_spent.push(step)
     }
   }
 
-  @people.retain(person => person.silent_for <= person.longest_silence())
+  @people.retain(person => person.seconds_left() >= 0)
 
   for _ in 0..batch {
     if not @has_space() { break }
@@ -209,17 +219,18 @@ fn join_both(edit model: Model, name: Str) {
   }
 }
 
-fn check_in_both(edit model: Model, name: Str) {
+fn check_in_both(edit model: Model, name: Str, back_in_seconds: BackInSeconds? = none) {
   end_silence(edit model)
-  found = database.change(gateway(), (room, _) => room.check_in(name, model.timing))
-  expect model.hear_from(name) == (found is not none)
+  found =
+    database.change(gateway(), (room, _) => room.check_in(name, model.timing, back_in_seconds))
+  expect model.hear_from(name, back_in_seconds) == (found is not none)
 
   applicant = found else return
   at = model.people.find_where(it => it.name == name) else panic("they were just heard from")
   person = model.people[at]
   expect applicant.stage.has_session() == person.is_admitted
   if person.is_admitted {
-    expect database.state().seconds_left(applicant) == person.longest_silence() - person.silent_for
+    expect database.state().seconds_left(applicant) == person.seconds_left()
   }
 
   expect database.state().count_ahead(applicant)
@@ -241,6 +252,7 @@ fn compare(
       :everyone_joins => for name in Name.all { join_both(edit model, name.name) }
       :crowd_joins => for n in 0..19 { join_both(edit model, "other {n}") }
       :check_in(name) => check_in_both(edit model, name.name)
+      :back_in(name, seconds) => check_in_both(edit model, name.name, seconds)
       :reach(name, step) => {
         end_silence(edit model)
         went_ahead =
@@ -375,4 +387,19 @@ test "every deadline falls on the model's second, whenever they were last heard 
   events.push(each(Event.check_in(:ann), :reach(:ann, :form), :limit(none)))
   events.grow_by(9, :pass_seconds(1))
   compare(events, batch: 1)
+}
+
+// Ann may be waiting, away, admitted or applying when she asks. Bo is ready to take her seat.
+test "a hold ends on the model's second, whenever it's asked for" {
+  (limit, has_begun) = each((0, false), (1, false), (1, true))
+  var events: List<Event> = [:limit(limit), :join(:ann), :pass_seconds(1)]
+  if has_begun { events.push(:reach(:ann, :form)) }
+  asks_at = each(1..=7)
+  for second in 1..=11 {
+    events.append([:pass_seconds(1), :join(:bo)])
+    if second == 1 { events.push(:check_in(:ann)) }
+    if second == asks_at { events.push(:back_in(:ann, [1, 3, 7, 10][each(0..4)])) }
+  }
+
+  compare(events, batch: 1, quiet_seconds: 2)
 }

@@ -12,6 +12,9 @@ import ./units { Headcount, SampleCount, Seconds, max_samples }
 // The gateway's name for one applicant.
 pub type Ticket = Text where 1 <= it.size <= 256
 
+// How soon an applicant says that they'll be back.
+pub type BackInSeconds = Int where 1 <= it <= 3600
+
 pub data Timing is Json {
   check_in_seconds: Seconds = 15,
   grace_seconds: Seconds = 120,
@@ -202,7 +205,13 @@ pub fn Room.count_ahead(self, applicant: Applicant) -> Size {
 pub fn Room.seconds_left(self, applicant: Applicant) -> Int { max(applicant.deadline - @clock, 0) }
 
 // What a check-in at `room`'s time makes of someone who is already here.
-spec fn Applicant.is_renewal_of(self, was: Applicant, room: Room, timing: Timing) -> Bool {
+spec fn Applicant.is_renewal_of(
+  self,
+  was: Applicant,
+  room: Room,
+  timing: Timing,
+  back_in_seconds: BackInSeconds?,
+) -> Bool {
   clock = room.clock
   present_until = clock + 2 * timing.check_in_seconds
   if was.stage.has_session() and not @has_timed_call_since(was, room.call_clock, timing) {
@@ -219,12 +228,19 @@ spec fn Applicant.is_renewal_of(self, was: Applicant, room: Room, timing: Timing
     } else {
       self == Applicant { ..was, heard_at: @heard_at, spent: @spent }
     }
-    :applying(_) => if room.step_clock <= was.last_step_at + timing.stall_seconds {
-      @stage == was.stage
-        and @deadline == max(was.deadline, clock + timing.idle_seconds)
-        and @last_step_at == was.last_step_at
-    } else {
-      self == Applicant { ..was, heard_at: @heard_at, spent: @spent }
+    :applying(_) => {
+      stalls_at = clock + (was.last_step_at + timing.stall_seconds - room.step_clock)
+      plain = if clock <= stalls_at {
+        max(was.deadline, clock + timing.idle_seconds)
+      } else {
+        was.deadline
+      }
+
+      self == Applicant { ..was, deadline: @deadline, heard_at: @heard_at, spent: @spent }
+        and @deadline == match back_in_seconds {
+          none => plain
+          some(asked) => max(plain, min(clock + asked, stalls_at + timing.idle_seconds))
+        }
     }
   }
 }
@@ -247,7 +263,7 @@ pub fn Room.join(edit self, ticket: Str, timing: Timing, max_tickets: Headcount)
   claim if succeeds {
     match (old self).holder(ticket) {
       none => result.stage is :waiting and result.deadline == @clock + 2 * timing.check_in_seconds
-      some(was) => result.is_renewal_of(was, self, timing)
+      some(was) => result.is_renewal_of(was, self, timing, back_in_seconds: none)
     }
   }
 
@@ -265,12 +281,17 @@ pub fn Room.join(edit self, ticket: Str, timing: Timing, max_tickets: Headcount)
   applicant
 }
 
-// Returns none if the ticket holds nothing.
-pub fn Room.check_in(edit self, ticket: Str, timing: Timing) -> Applicant? {
+// Returns none if the ticket holds nothing. Only a begun session is held for `back_in_seconds`.
+pub fn Room.check_in(
+  edit self,
+  ticket: Str,
+  timing: Timing,
+  back_in_seconds: BackInSeconds? = none,
+) -> Applicant? {
   claim result == @holder(ticket) and @applicants.differs_only_at(old @applicants, ticket)
   claim result?.number == (old self).holder(ticket)?.number
   claim if (old self).holder(ticket) is some(was) and result is some(now) {
-    now.is_renewal_of(was, self, timing)
+    now.is_renewal_of(was, self, timing, back_in_seconds)
   }
 
   claim if @is_held_too_long(ticket, timing) { (old self).is_held_too_long(ticket, timing) }
@@ -287,8 +308,14 @@ pub fn Room.check_in(edit self, ticket: Str, timing: Timing) -> Applicant? {
       applicant.reminders += 1
       applicant.hold_until(@clock + timing.presence_seconds() + timing.grace_seconds)
     }
-    :applying(_) => if @step_clock - applicant.last_step_at <= timing.stall_seconds {
-      applicant.hold_until(@clock + timing.idle_seconds)
+    :applying(_) => {
+      since_step = @step_clock - applicant.last_step_at
+      if since_step <= timing.stall_seconds { applicant.hold_until(@clock + timing.idle_seconds) }
+      if back_in_seconds is some(asked) {
+        // With no such bound, a tab that kept asking could hold a session, and a drain, forever.
+        longest = timing.stall_seconds + timing.idle_seconds - since_step
+        applicant.hold_until(@clock + min(asked, longest))
+      }
     }
   }
 

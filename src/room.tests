@@ -210,6 +210,13 @@ test "a session from before steps were timed gets the whole of stall_seconds" {
   expect hall.applicants.get("ann")?.deadline == 5000 + 8 + 10
 }
 
+test "a session from before steps were timed can be held for as long as one that has just stepped" {
+  timing = Timing { check_in_seconds: 1, grace_seconds: 1, idle_seconds: 10, stall_seconds: 8 }
+  var hall = Room { last_number: 1, clock: 5000 }
+  hall.applicants.put("ann", Applicant { number: 1, stage: :applying(:form), deadline: 5010 })
+  expect hall.check_in("ann", timing, back_in_seconds: 60)?.deadline == 5000 + 8 + 10
+}
+
 // Such data has neither `call_clock` nor `heard_at`.
 test "a session from before calls were timed counts as heard from at the upgrade" {
   timing = Timing { check_in_seconds: 1, quiet_seconds: 5 }

@@ -1,12 +1,12 @@
 // Draws what an applicant does after beginning, and judges how long the session lasts from their
 // side, and from that of whoever is waiting for it.
 import ./pace { Pace }
-import ./room { Room, Timing }
+import ./room { BackInSeconds, Room, Timing }
 import ./steps { Step, per_step }
 
 type Few = Int where 1 <= it <= 9
 
-type Call = nothing | check_in | join | step(Step)
+type Call = nothing | check_in | back_in(BackInSeconds) | join | step(Step)
 
 // The same call, once a second.
 data Spell { call: Call, seconds: Few }
@@ -48,6 +48,8 @@ test "a session lasts while its applicant is active, and check-ins alone don't k
       match spell.call {
         :nothing => continue
         :check_in => expect hall.check_in("ann", timing)?.stage.has_session() == true
+        :back_in(seconds) =>
+          expect hall.check_in("ann", timing, seconds)?.stage.has_session() == true
         :join => expect hall.join("ann", timing, max_tickets: 1).stage.has_session()
         :step(step) => {
           expect hall.reach_step("ann", step, timing)
@@ -65,6 +67,7 @@ fn seconds_left_after(edit hall: Room, call: Call, timing: Timing) -> Int? {
   ann = match call {
     :nothing => return none
     :check_in => try hall.check_in("ann", timing)
+    :back_in(seconds) => try hall.check_in("ann", timing, seconds)
     :join => hall.join("ann", timing, max_tickets: 0) catch _ { return none }
     :step(step) => {
       if not hall.reach_step("ann", step, timing) { return none }
@@ -102,6 +105,30 @@ test "a session is answered as if it had never been quiet, however full the port
       pass_second(edit crowded, quieting)
       expect seconds_left_after(edit crowded, spell.call, quieting)
         == seconds_left_after(edit hall, spell.call, plain)
+    }
+  }
+}
+
+test "a begun session lasts as long as any reply said, even if a restart changes the timings" (
+  spells: List<(Spell, Few)>,
+) {
+  usual = Timing { check_in_seconds: 1, grace_seconds: 2, idle_seconds: 4, stall_seconds: 9 }
+  var hall = Room.new()
+  _ = hall.join("ann", usual, max_tickets: 1)
+  pass_second(edit hall, usual)
+  expect hall.reach_step("ann", :form, usual)
+
+  var promised = 4
+  for (spell, stall_seconds) in spells {
+    timing = Timing { ..usual, stall_seconds, idle_seconds: 3 + stall_seconds }
+    for _ in 0..spell.seconds {
+      if seconds_left_after(edit hall, spell.call, timing) is some(told) {
+        promised = max(promised, told)
+      }
+
+      pass_second(edit hall, timing)
+      promised -= 1
+      expect hall.has_session("ann") == (promised >= 0)
     }
   }
 }
