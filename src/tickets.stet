@@ -10,7 +10,7 @@ import ./gauge { Gauge }
 import ./health { Health }
 import ./policy { Policy }
 import ./portal { Gauges }
-import ./room { Applicant, Room, Ticket, Timing, database }
+import ./room { Applicant, BackInSeconds, Room, Ticket, Timing, database }
 import ./steps { PerStep, Step }
 
 pub fn add_routes(edit router: http.Router<Text>) {
@@ -96,11 +96,19 @@ fn join(caller: SignedIn<Text>, request: Request, ticket: Ticket) -> Response {
   })
 }
 
-fn check_in(caller: SignedIn<Text>, request: Request, ticket: Ticket) -> Response {
+data Absence { back_in_seconds: BackInSeconds? }
+Absence is http.Query { null_is_none = false }  // An empty value is refused.
+
+fn check_in(
+  caller: SignedIn<Text>,
+  request: Request,
+  ticket: Ticket,
+  absence: Absence,
+) -> Response {
   timing = policy.current().timing
   gauges = Gauges.all()
   write(request, caller, ticket, (room, _) => {
-    applicant = error.found(room.check_in(ticket, timing))
+    applicant = error.found(room.check_in(ticket, timing, absence.back_in_seconds))
     http.json_of(200, standing(room, applicant, gauges, timing))
   })
 }

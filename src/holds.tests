@@ -1,0 +1,158 @@
+// Scenes in which an applicant says that they'll be back.
+import server/scenarios { Reply, kill, start, wait }
+import ./scenes {
+  adaptive_portal, admitted_among, check_in, gateway, join, leave, next_second, olga, pass_seconds,
+  per_service, reach, set_limit, status, with_config,
+}
+
+with scenarios
+
+fn check_in_with(ticket: Str, query: Str) -> Reply {
+  gateway().post("/tickets/{ticket}/check-in?{query}", "")
+}
+
+fn ask(ticket: Str, seconds: Int) -> Reply { check_in_with(ticket, "back_in_seconds={seconds}") }
+fn told(reply: Reply) -> Int { reply.int_at("expires_in_seconds") }
+
+// Ann calls her first step at second 0. The others joined after her.
+fn begin(step: Str = "form", others: [Str] = []) {
+  _ = join("ann")
+  for ticket in others { _ = join(ticket) }
+  next_second()
+  expect reach("ann", step) == 204
+}
+
+// Ann begins, and asks for 60 at second 2.
+fn begin_and_ask(others: [Str] = []) {
+  begin(others: others)
+  pass_seconds(2, others)
+  reply = ask("ann", 60)
+  expect reply.text_at("state") == "admitted" and told(reply) == 60
+}
+
+test "a session is held until the second that was asked for, and no longer" {
+  is_late = each(false, true)
+  with_config(adaptive_portal, () => {
+    begin_and_ask()
+    pass_seconds(60, [])
+    if is_late {
+      next_second()
+      expect check_in("ann").status() == 404
+    } else {
+      expect reach("ann", "upload") == 204
+    }
+  })
+}
+
+test "asking for less than a plain check-in gives costs nothing" {
+  with_config(adaptive_portal, () => {
+    begin()
+    pass_seconds(2, [])
+    expect told(ask("ann", 10)) == 30
+    next_second()
+    expect told(ask("ann", 31)) == 31
+  })
+}
+
+test "coming back early brings nothing forward" {
+  with_config(adaptive_portal, () => {
+    begin_and_ask()
+    pass_seconds(10, [])
+    expect told(check_in("ann")) == 50
+    pass_seconds(2, [])
+    expect told(ask("ann", 5)) == 48
+    pass_seconds(6, [])
+    expect reach("ann", "upload") == 204 and told(check_in("ann")) == 42
+    pass_seconds(20, [])
+    expect told(check_in("ann")) == 30
+  })
+}
+
+test "a held session goes quiet, counts toward the operator's limit, and holds up a drain" {
+  is_draining = each(false, true)
+  with_config(adaptive_portal, () => {
+    set_limit(1)
+    begin_and_ask(["bob"])
+    pass_seconds(1, ["bob"])
+    if is_draining { expect olga().put("/drain", "").status() == 204 }
+
+    pass_seconds(5, ["bob"])
+    expect status().int_at("sessions") == 1 and status().int_at("quiet") == 1
+    expect status().int_at("services.form.load") == 0
+
+    pass_seconds(54, ["bob"])
+    expect admitted_among(["bob"]) == ""
+    expect status().text_at("line") == if is_draining { "draining" } else { "open" }
+    next_second()
+    expect admitted_among(["bob"]) == if is_draining { "" } else { "bob" }
+    expect status().text_at("line") == if is_draining { "drained" } else { "open" }
+  })
+}
+
+test "for a place in line, or a session that hasn't begun, it's a plain check-in" {
+  with_config(adaptive_portal, () => {
+    set_limit(0)
+    usual = join("bob")
+    expect ask("bob", 60).body == usual.body
+    pass_seconds(5, [])
+    expect status().int_at("away") == 1
+    pass_seconds(7, [])
+    expect check_in("bob").status() == 404
+
+    expect olga().delete("/limit").status() == 204
+    for ticket in ["cy", "dee"] { _ = join(ticket) }
+    next_second()
+    expect status().int_at("sessions") == 2
+    next_second()
+    expect told(ask("cy", 60)) == told(check_in("dee"))
+  })
+}
+
+test "a hold outlasts a restart, and the downtime takes nothing from it" {
+  with_config(adaptive_portal, () => {
+    begin_and_ask()
+    pass_seconds(8, [])
+    kill()
+    wait(90s)
+    start([])
+    pass_seconds(2, [])
+    expect told(check_in("ann")) == 50
+  })
+}
+
+test "anything but a whole number from 1 to 3,600 is refused, and changes nothing" {
+  asks_again = each(false, true)
+  with_config(adaptive_portal, () => {
+    begin()
+    pass_seconds(2, [])
+    for value in ["0", "3601", "-5", "1.5", "soon", ""] {
+      expect check_in_with("ann", "back_in_seconds={value}").status() == 400
+    }
+
+    expect ask("nobody", 60).status() == 404 and ask("nobody", 0).status() == 400
+    if asks_again {
+      expect told(ask("ann", 1)) == 30 and told(ask("ann", 3600)) == 3600
+    } else {
+      pass_seconds(28, [])
+      expect status().int_at("sessions") == 1
+      next_second()
+      expect check_in("ann").status() == 404
+    }
+  })
+}
+
+test "a hold adds no more to a step's time than any other silence" {
+  with_config(adaptive_portal, () => {
+    begin("identity")
+    pass_seconds(2, [])
+    expect reach("ann", "form") == 204
+    next_second()
+    expect told(ask("ann", 60)) == 60
+    pass_seconds(47, [])
+    expect reach("ann", "upload") == 204
+    pass_seconds(4, [])
+    expect leave("ann").status() == 204
+    expect per_service("step_seconds") == [2, 6, 4]
+    expect status().int_at("measured") == 1 and status().int_at("sessions") == 0
+  })
+}
