@@ -1,8 +1,9 @@
 // Scenes in which an applicant says that they'll be back.
-import server/scenarios { Reply, kill, start, wait }
+import tasks
+import server/scenarios { Reply, kill, power_loss, start, wait }
 import ./scenes {
   adaptive_portal, admitted_among, check_in, gateway, join, leave, next_second, olga, pass_seconds,
-  per_service, reach, set_limit, status, with_config,
+  per_service, reach, restart_with_config, set_limit, status, with_config, with_short_timings,
 }
 
 with scenarios
@@ -154,5 +155,112 @@ test "a hold adds no more to a step's time than any other silence" {
     expect leave("ann").status() == 204
     expect per_service("step_seconds") == [2, 6, 4]
     expect status().int_at("measured") == 1 and status().int_at("sessions") == 0
+  })
+}
+
+// Here `stall_seconds` is 8 and `idle_seconds` is 10.
+test "a tab that keeps asking runs out when any forgotten tab would, and is told so" {
+  with_short_timings(() => {
+    set_limit(1)
+    begin(others: ["bob"])
+    for second in 1..=18 {
+      next_second()
+      expect told(ask("ann", 3600)) == 18 - second and admitted_among(["bob"]) == ""
+    }
+
+    next_second()
+    expect ask("ann", 3600).status() == 404 and admitted_among(["bob"]) == "bob"
+  })
+}
+
+test "after stall_seconds, a hold is still granted up to that bound, which a step call moves" {
+  with_short_timings(() => {
+    begin()
+    pass_seconds(9, [])
+    expect told(check_in("ann")) == 1
+    expect told(ask("ann", 5)) == 5 and told(ask("ann", 15)) == 9
+    expect reach("ann", "form") == 204 and told(ask("ann", 15)) == 15
+  })
+}
+
+test "a restart with shorter timings takes nothing from a hold" {
+  with_config(adaptive_portal, () => {
+    begin_and_ask()
+    restart_with_config(
+      adaptive_portal.replace(`"idle_seconds": 30`, `"idle_seconds": 10, "stall_seconds": 1`)
+    )
+    pass_seconds(2, [])
+    expect told(ask("ann", 60)) == 58
+  })
+}
+
+test "a pause takes nothing from a hold, and a refused value neither ends it nor wakes anyone" {
+  with_config(adaptive_portal, () => {
+    set_limit(1)
+    begin_and_ask()
+    pass_seconds(6, [])
+    for number in 1..=20 { _ = join("t{number}") }
+    wait(120s)
+    expect ask("ann", 0).status() == 400
+    expect status().json_at("is_paused") == "true" and status().int_at("quiet") == 1
+
+    // The silence ran for two seconds before it paused the room.
+    expect told(ask("ann", 1)) == 52
+    expect status().json_at("is_paused") == "false" and status().int_at("quiet") == 0
+  })
+}
+
+test "no other route reads back_in_seconds" {
+  query = "back_in_seconds={each("60", "soon")}"
+  with_config(adaptive_portal, () => {
+    begin()
+    expect told(gateway().put("/tickets/ann?{query}", "")) == 30
+    expect gateway().post("/tickets/ann/steps/form?{query}", "").status() == 204
+    expect told(check_in("ann")) == 30
+    expect gateway().delete("/tickets/ann?{query}").status() == 204
+  })
+}
+
+test "a check-in ignores the rest of its query, and refuses two values" {
+  with_config(adaptive_portal, () => {
+    begin()
+    for query in ["", "x=1&x=2", "x=%ff"] { expect told(check_in_with("ann", query)) == 30 }
+    expect check_in_with("ann", "back_in_seconds=50&back_in_seconds=60").status() == 400
+    expect told(check_in_with("ann", "x=1&back_in_seconds=40")) == 40
+  })
+}
+
+test "a held session can still be left" {
+  with_config(adaptive_portal, () => {
+    begin_and_ask()
+    expect leave("ann").status() == 204 and ask("ann", 60).status() == 404
+  })
+}
+
+test "when several tabs ask at once, the longest hold wins, and a neighbor gets none of it" {
+  with_config(adaptive_portal, () => {
+    begin(others: ["bob"])
+    expect reach("bob", "form") == 204
+    _ = simulate(only: [], () => tasks.map_index(4, at => match at {
+      0 => ask("ann", 600)
+      1 => ask("ann", 60)
+      2 => check_in("ann")
+      else => check_in("bob")
+    }))
+
+    expect told(check_in("ann")) == 600 and told(check_in("bob")) == 30
+  })
+}
+
+test "a hold that was confirmed is kept, whatever fails" {
+  with_config(adaptive_portal, () => {
+    begin()
+    reply = simulate(() => ask("ann", 3600))
+    power_loss()
+    start([])
+    if reply.end is :status(200) {
+      wait(120s)
+      expect reach("ann", "upload") == 204
+    }
   })
 }
