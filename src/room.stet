@@ -202,7 +202,16 @@ pub fn Room.count_ahead(self, applicant: Applicant) -> Size {
 
 // Returns how long until the last second of their stage. That can have passed just now, if the
 // round has ticked but hasn't yet come to them.
-pub fn Room.seconds_left(self, applicant: Applicant) -> Int { max(applicant.deadline - @clock, 0) }
+pub fn Room.seconds_left(self, applicant: Applicant) -> Int {
+  // The store's rules keep a session until its deadline, so this promises no more than they do.
+  claim if applicant.deadline >= @clock {
+    @clock + result == applicant.deadline
+  } else {
+    result == 0
+  }
+
+  max(applicant.deadline - @clock, 0)
+}
 
 // What a check-in at `room`'s time makes of someone who is already here.
 spec fn Applicant.is_renewal_of(
@@ -323,6 +332,35 @@ pub fn Room.check_in(
 
   @applicants.put(ticket, applicant)
   applicant
+}
+
+// Compares saying "I'll be back" with a plain check-in. Only the prover uses this.
+pub fn Room.is_never_worse_to_ask(
+  self,
+  ticket: Str,
+  timing: Timing,
+  back_in_seconds: BackInSeconds,
+) -> ProofOnly<Bool> {
+  claim result
+
+  var plain = copy self, asked = copy self
+
+  // allow(lost-edit): the copies are only compared.
+  _ = plain.check_in(ticket, timing)
+
+  // allow(lost-edit): the same.
+  _ = asked.check_in(ticket, timing, back_in_seconds)
+  proof_only(
+    identical(asked, Room { ..plain, applicants: asked.applicants }) and every holder: Text {
+      if holder == ticket and plain.holder(ticket) is some(usual) and usual.stage is :applying(_) {
+        asked.holder(ticket) is some(held)
+          and held.deadline >= usual.deadline
+          and held == Applicant { ..usual, deadline: held.deadline }
+      } else {
+        asked.holder(holder) == plain.holder(holder)
+      }
+    }
+  )
 }
 
 // Records the step that an applicant is on, and returns false if the ticket has no session. Steps
