@@ -33,7 +33,7 @@
 - The silence that leads to a pause is measured in real time, and its first `check_in_seconds` count against everyone, as they do again after each restart. A call ends it even if it's made with an operator's token, or can't be saved.
 - A restart with shorter timings brings no deadline forward, even for those who then check in. Returning from being away, or taking a first step, starts a new deadline by the current timings.
 - `back_in_seconds` holds a begun session even after `stall_seconds`, when a plain check-in renews nothing, but only as far as rule 8 allows. It isn't a step call, so it doesn't start that count again.
-- A check-in that gets 400 for its `back_in_seconds` isn't well-formed, so it neither wakes a session nor ends the gateway's silence.
+- A check-in that gets 400 for its `back_in_seconds`, as it does for giving it twice, isn't well-formed, so it neither wakes a session nor ends the gateway's silence.
 - A ticket that has left or lapsed may join again, at the back.
 - A session that hasn't begun counts as load on the identity service, so many no-shows slow the line until they go quiet. A tab that keeps checking in is never quiet, even once its check-ins renew nothing.
 - Steps may come in any order, and a session that keeps making step calls has no greatest length.

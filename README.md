@@ -23,10 +23,13 @@ The portal's gateway gives each applicant a ticket, which is one segment of a pa
 |-|-|
 | `PUT /tickets/T` | Joins the line, or checks in if T is already here. A newcomer may get 409 `line_closed` or `line_full` |
 | `POST /tickets/T/check-in` | Keeps the place or session. The reply's `state` is `waiting` or `admitted`, and `check_in_seconds` says when to call again. With `admitted`, `expires_in_seconds` is the time from now to the last second for which the session is held if no further call comes, so that its applicant can be warned. 404 if T holds nothing |
+| `POST /tickets/T/check-in?back_in_seconds=N` | Checks in, and holds a session that has begun until N seconds from now, if that's later than a plain check-in would hold it. N is a whole number from 1 to 3,600, and anything else gets 400. The hold can be cut short (below), so show the applicant the reply's `expires_in_seconds`, and not N |
 | `POST /tickets/T/steps/S` | Records that T is on `identity`, `form` or `upload`. Call it before passing a request on to that service: 204 means go ahead, and 409 `not_admitted` means don't |
 | `DELETE /tickets/T` | Finishes or leaves |
 
 An open tab alone doesn't keep a session. **The gateway should make a step call whenever the applicant does something,** such as saving a page or answering "I'm still here". Each one renews the session and starts `stall_seconds` again, even if it's for the same step.
+
+`back_in_seconds` is for a button such as "I need half an hour to find something". The hold survives a restart, and coming back early brings nothing forward. In every other way it's a plain check-in: the session still goes quiet, counts toward the operator's limit, and holds up a drain. **A hold stops at `stall_seconds` plus `idle_seconds` after the last step call,** 75 minutes by default, so that a tab can't keep a session by asking again and again. To get the whole time, have the button make a step call first.
 
 An operator's token can also make these, and a token that's in both lists is an operator's.
 
@@ -57,8 +60,8 @@ It's read at startup, and config.json is an example.
 | `timing.check_in_seconds` | 15 | Someone who's silent for two of these is *away*, and others may pass them |
 | `timing.grace_seconds` | 120 | How long they can be away and keep their place |
 | `timing.start_seconds` | 60 | An unused session lasts this much longer than the place would have. As many check-ins as it takes to fill this time (4 by default) renew it as they would a place, and later ones don't, so it can then lapse even within a grace period |
-| `timing.idle_seconds` | 900 | How long a session that has begun lasts with no check-in or step |
-| `timing.stall_seconds` | 3,600 | How long after its last step call a check-in or repeated join still renews a begun session. A later one answers `admitted` but moves no deadline, so the session runs out, even within a grace period. Sessions saved before this setting existed count from the upgrade |
+| `timing.idle_seconds` | 900 | How long a session that has begun lasts with no check-in or step, unless `back_in_seconds` holds it for longer |
+| `timing.stall_seconds` | 3,600 | How long after its last step call a check-in or repeated join still renews a begun session. A later one answers `admitted` but moves no deadline, so the session runs out, even within a grace period. With `back_in_seconds`, it can still hold the session until `idle_seconds` after this time is up. Sessions saved before this setting existed count from the upgrade |
 | `timing.quiet_seconds` | off | How long a session can go with no call and keep its reserved capacity. It has to be at least twice `check_in_seconds` |
 | `step_samples` | off | How many of the latest finishers set the step times, from 1 to 1,000 |
 | `max_tickets` | 200,000 | How many places and sessions there may be. The line is also full while half of the memory limit (`STET_MEMORY`, or else the container's or the machine's) is in use |
@@ -95,7 +98,9 @@ These take the store and its indexes on trust. Times are on the room's clock, wh
 
 **Of each action:**
 
-- A check-in restores a place that's still held, and renews a session, though an unused one only as often as `start_seconds` allows, and a begun one only within `stall_seconds` of its last step call. Joining again does the same. Neither can extend a begun session to more than `stall_seconds` plus `idle_seconds` after that call. Every step call renews the session and starts that count again, and no other route or job can make one. A join is refused only to a newcomer, and only if the line is closed or full. Anyone with a session can move between steps, even during a drain. Leaving removes that ticket. None of these touches another ticket.
+- A check-in restores a place that's still held, and renews a session, though an unused one only as often as `start_seconds` allows, and a begun one only within `stall_seconds` of its last step call. Joining again does the same. Neither can extend a begun session to more than `stall_seconds` plus `idle_seconds` after that call, even with `back_in_seconds`. Every step call renews the session and starts that count again, and no other route or job can make one. A join is refused only to a newcomer, and only if the line is closed or full. Anyone with a session can move between steps, even during a drain. Leaving removes that ticket. None of these touches another ticket.
+- A check-in with `back_in_seconds` holds a begun session for that long, or up to that bound if it comes first, and never for less than a plain check-in would. Nothing else in the room differs from what a plain check-in leaves, so it does nothing more for a place or an unused session, and changes nobody else's deadline.
+- The time that's worked out for `expires_in_seconds` ends on the session's deadline, or is 0 if that has passed. So by the rules for every change, a begun session lasts at least that long unless its applicant leaves.
 - Those answers and deadlines are the same whether or not the session was quiet. Admission, and every join, check-in or step call for a session, records that it was heard from.
 - Each such call adds the gap since the last one, up to `quiet_seconds`, to the step that the session was on. Leaving saves its totals just if `step_samples` is set and it has called all three steps, unless it began before calls were timed.
 - Given the finishers who are in the mean, each time in use is as described above. Without `step_samples`, it's `step_seconds`.
@@ -114,9 +119,9 @@ These take the store and its indexes on trust. Times are on the room's clock, wh
 - Which calls end the gateway's silence, and that the round and `/status` are told its true length.
 - That the forecast resembles what a crowd really does. It assumes a steady flow at the times in use, and is tried on simulated opening days, including some with no-shows or a wrong `step_seconds`.
 - That the finishers in the mean are the latest ones, and that `DELETE /measurements` forgets them all.
-- That the routes pass on the right ticket, step and settings, and their replies, including `ahead`, `expires_in_seconds` and the estimates.
+- That the routes pass on the right ticket, step, `back_in_seconds` and settings, and their replies, including `ahead`, `expires_in_seconds` and the estimates.
 - That sessions in older data get the whole of `stall_seconds` and `quiet_seconds`, and aren't measured if they had begun.
 - That newcomers leave enough memory for everyone else to reconnect, and that a session's calls are taken even when it's full.
-- The probes, the ceiling and its leaving out quiet sessions, `/healthz`, sign-in, and that places, sessions, measurements, the operator's limit and a drain survive a crash.
+- The probes, the ceiling and its leaving out quiet sessions, `/healthz`, sign-in, and that places, sessions, holds, measurements, the operator's limit and a drain survive a crash.
 
 The tests include a plain model that's compared with the real store and rounds, thousands of applicants dropped at once, and the whole worker under disk and network faults and short of memory.
