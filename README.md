@@ -85,43 +85,54 @@ The forecast can be too low in three ways:
 
 ## What's proved
 
-These take the store and its indexes on trust. Times are on the room's clock, which counts rounds.
+Once a second, a *round* moves the room's clock on, deals with missed deadlines, and admits people. All times here are on that clock. A *deadline* is the last second for which someone keeps their session, counts as present, or keeps their place while away. A session has *begun* once it has made a step call.
+
+The proofs take the store and its indexes on trust, and cover only calls that can be saved. **If the disk fails or memory is full, a call can be refused with a 5xx,** even for someone who holds a place.
 
 **Of every saved change,** whichever route or job makes it (src/room_rules.stet):
 
-- A newcomer gets the next number, nobody shares it, and it never changes while they hold a place or a session. A ticket has one row, so it can't hold two.
+- A newcomer gets the next number, nobody shares it, and it never changes while they hold a place or a session. A ticket can't hold two.
 - Only someone who is marked present is admitted, never ahead of another who is and has an earlier number, and never beyond the operator's limit. A session never turns back into a place.
 - Nobody joins or is admitted during a drain. Setting a limit or a drain changes nobody's place or session.
 - The clock only moves forward, by a second at a time. No deadline is brought forward, except that returning from being away, or a session's first step, starts a new one.
-- Nobody is marked away or removed before their deadline, or removed straight from the line without being away first. The one exception is whoever the room records as having left. Only the room's own code can record that, and it does so just for the ticket that a `DELETE` names.
-- A finisher is measured only in the change that removes their session, and just once. No change to the measurements touches anyone else's place or session.
+- Unless the room records that they asked to leave, nobody is marked away or removed before their deadline, or removed from the line without being away first.
+- A finisher is measured only as their session is removed, and just once. No change to the measurements touches anyone else's place or session.
 
-**Of each action:**
+**Of an applicant's calls:**
 
-- A check-in restores a place that's still held, and renews a session, though an unused one only as often as `start_seconds` allows, and a begun one only within `stall_seconds` of its last step call. Joining again does the same. Neither can extend a begun session to more than `stall_seconds` plus `idle_seconds` after that call, even with `back_in_seconds`. Every step call renews the session and starts that count again, and no other route or job can make one. A join is refused only to a newcomer, and only if the line is closed or full. Anyone with a session can move between steps, even during a drain. Leaving removes that ticket. None of these touches another ticket.
-- A check-in with `back_in_seconds` holds a begun session for that long, or up to that bound if it comes first, and never for less than a plain check-in would. Nothing else in the room differs from what a plain check-in leaves, so it does nothing more for a place or an unused session, and changes nobody else's deadline.
-- The time that's worked out for `expires_in_seconds` ends on the session's deadline, or is 0 if that has passed. So by the rules for every change, a begun session lasts at least that long unless its applicant leaves.
-- Those answers and deadlines are the same whether or not the session was quiet. Admission, and every join, check-in or step call for a session, records that it was heard from.
-- Each such call adds the gap since the last one, up to `quiet_seconds`, to the step that the session was on. Leaving saves its totals just if `step_samples` is set and it has called all three steps, unless it began before calls were timed.
-- Given the finishers who are in the mean, each time in use is as described above. Without `step_samples`, it's `step_seconds`.
-- Expiry marks someone who was waiting as away, with the whole grace period to come, and removes anyone else who is overdue. Unless it fills its batch, it leaves nobody overdue. A tick adds a second unless the room is empty or paused.
-- Given how long the gateway has been silent, the room is paused just when the rule above says, and then neither a tick nor admission changes anything.
-- The sessions that are picked out for a service's load are just those that aren't quiet. With `quiet_seconds` set, counting them is only tested.
-- If admission lets anyone in, then every service's limit covers its forecast for that load and the new sessions, by the step times that it was given. It only leaves someone waiting during a drain or a pause, after a full batch, or if one more would break a service's limit or the operator's.
-- A service's forecast is the fewest seats that hold those who are there and keep up with each earlier step, or else hold everyone who could still arrive. There are no openings if a service is already over its limit, and always some for an empty portal that works.
+- No call changes another ticket's place or session. Leaving removes just the ticket that the `DELETE` names, and no other route or job can leave, or make a step call, for anyone.
+- The room refuses a join only to a newcomer, and only if the line is closed or full. Joining again is a check-in.
+- A check-in restores a place that's still held, and renews a session. It renews an unused session only as often as `start_seconds` allows, and a begun one only within `stall_seconds` of its last step call.
+- Anyone with a session can move between steps, even during a drain. Each step call renews the session and starts `stall_seconds` again.
+- No check-in extends a begun session past `stall_seconds` plus `idle_seconds` after its last step call. Up to that bound, `back_in_seconds` holds it for as long as was asked, and never for less than a plain check-in would. In every other way, that call is a plain check-in.
+- The time that's worked out for `expires_in_seconds` ends on the session's deadline, or is 0 if that has passed. A begun session lasts at least that long unless its applicant leaves. An unused one gets a new deadline at its first step, which can be earlier.
+- Being quiet changes none of these answers or deadlines. Admission, and each join, check-in or step call, counts as hearing from a session.
+- Each of a begun session's calls adds the gap since its last one, up to `quiet_seconds`, to the step that it was on. Leaving saves those totals if `step_samples` is set and all three steps were called, and not otherwise. Sessions that began under a version without measurements are left out.
+
+**Of the parts of a round:**
+
+- The clock gains a second unless the room is empty or paused. Given how long the gateway has been silent, the room is paused just when "When the gateway is down" says, and then nobody is admitted.
+- Someone who misses their deadline while waiting is marked away, with the whole grace period to come. Anyone else who misses theirs is removed. This is done in batches, and a batch that isn't full leaves nobody overdue.
+- If anyone is admitted, every service's forecast, with the new sessions in it, is within its limit. Someone who is present is left waiting only during a drain or a pause, once the round has admitted a full batch, or if one more would break a service's limit or the operator's.
+- Nobody is admitted while a service is over its limit. An empty portal whose services all answer has room for someone.
+- A service's forecast is the smallest capacity that holds those who are there and keeps up with each earlier step, but never more than everyone who is there or could still arrive.
+- A service's load is counted from just the sessions that aren't quiet. With `quiet_seconds` set, the count itself is only tested, and the forecasts depend on it.
+- Given the finishers who are in the mean, each time in use is as "How it sets the pace" says. Without `step_samples`, it's `step_seconds`.
 - A good probe raises a service's limit unless it's at its ceiling, and a bad one lowers it, but not below one. After a failed one, it counts as zero.
 
-**Checked at run time:** no change removes someone before their deadline unless a signed-in caller made it. A config whose sessions could lapse within the grace period, or go quiet within two check-ins, is refused at startup.
+**Checked at run time:** no change removes someone before their deadline unless a signed-in caller made it. A config is refused at startup if `idle_seconds` is less than two check-ins plus the grace period, or `quiet_seconds` is less than two check-ins. Even so, a session can lapse within a grace period if it's unused, or has had no step call for `stall_seconds`.
 
 **Only tested:**
 
-- The round: that it comes once a second, stands still during downtime, expires every batch before it admits, and uses the latest limits and times in use. So it's only tested that "marked present" means recently heard from, in real time.
+- The round as a whole: that it comes once a second, stands still during downtime, deals with every missed deadline before it admits, and uses the latest limits and times in use. So it's only tested that "marked present" means recently heard from, in real time.
 - Which calls end the gateway's silence, and that the round and `/status` are told its true length.
 - That the forecast resembles what a crowd really does. It assumes a steady flow at the times in use, and is tried on simulated opening days, including some with no-shows or a wrong `step_seconds`.
 - That the finishers in the mean are the latest ones, and that `DELETE /measurements` forgets them all.
-- That the routes pass on the right ticket, step, `back_in_seconds` and settings, and their replies, including `ahead`, `expires_in_seconds` and the estimates.
+- That the routes pass on the right ticket, step, `back_in_seconds` and settings, and that the operator's routes set the limit or drain that was asked for.
+- The replies, including `ahead`, `expires_in_seconds` and the estimates.
 - That sessions in older data get the whole of `stall_seconds` and `quiet_seconds`, and aren't measured if they had begun.
-- That newcomers leave enough memory for everyone else to reconnect, and that a session's calls are taken even when it's full.
-- The probes, the ceiling and its leaving out quiet sessions, `/healthz`, sign-in, and that places, sessions, holds, measurements, the operator's limit and a drain survive a crash.
+- That newcomers leave enough memory for everyone else to reconnect, unless a restart lowers the memory limit, and that a session's calls are taken even when memory is full.
+- The probes, how far each one moves a limit, and the ceiling, including that it leaves out quiet sessions.
+- `/healthz`, sign-in, and that places, sessions, holds, measurements, the operator's limit and a drain survive a crash.
 
 The tests include a plain model that's compared with the real store and rounds, thousands of applicants dropped at once, and the whole worker under disk and network faults and short of memory.
