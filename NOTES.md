@@ -1,9 +1,5 @@
 # Notes
 
-## Open questions
-- **May `back_in_seconds` outlast rule 8?** Its ticket sets no bound but 3,600 seconds a call, so a tab that kept asking could hold a session, and a drain, for ever. The ticket doesn't lift rule 8, so the rule wins: a hold stops at `stall_seconds` plus `idle_seconds` after the last step call, and the reply says so. At the default timings, half an hour is cut short only if the last step call was over 45 minutes ago. A step call just before asking gets the whole time, unless those two settings add up to less.
-- **Should rule 12 cover a session that hasn't begun?** Its first step starts a new deadline of `idle_seconds`, as it always has. That can come before the one it was told, though only if `idle_seconds` is less than two check-ins plus `grace_seconds` and `start_seconds` (210 by default), or a restart has shortened the timings. I left that, since the ticket changes nothing for such a session.
-
 ## Rules that must always hold
 1. Nobody who arrived after me is admitted while I'm present and still waiting.
 2. If I reconnect within the grace period, I still have my place or session, unless I've let my time to begin go by, or have begun and then gone more than `stall_seconds` without a step call. The worker's own downtime never counts against me.
@@ -32,7 +28,8 @@
 - Deadlines count the worker's one-second rounds, so they stretch while it's down, paused or unable to save, and changing the machine's clock doesn't move them.
 - The silence that leads to a pause is measured in real time, and its first `check_in_seconds` count against everyone, as they do again after each restart. A call ends it even if it's made with an operator's token, or can't be saved.
 - A restart with shorter timings brings no deadline forward, even for those who then check in. Returning from being away, or taking a first step, starts a new deadline by the current timings.
-- `back_in_seconds` holds a begun session even after `stall_seconds`, when a plain check-in renews nothing, but only as far as rule 8 allows. It isn't a step call, so it doesn't start that count again.
+- `back_in_seconds` holds a begun session even after `stall_seconds`, when a plain check-in renews nothing, but only as far as rule 8 allows. It isn't a step call, so it doesn't start that count again. The reply's `expires_in_seconds` shows a hold that was cut short.
+- The deadline that a first step starts can come before the one that its applicant was told, though only if `idle_seconds` is less than two check-ins plus `grace_seconds` and `start_seconds` (210 by default), or a restart has shortened the timings.
 - A check-in that gets 400 for its `back_in_seconds`, as it does for giving it twice, isn't well-formed, so it neither wakes a session nor ends the gateway's silence.
 - A ticket that has left or lapsed may join again, at the back.
 - A session that hasn't begun counts as load on the identity service, so many no-shows slow the line until they go quiet. A tab that keeps checking in is never quiet, even once its check-ins renew nothing.
