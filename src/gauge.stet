@@ -48,6 +48,20 @@ pub fn Gauge.record(edit self, service: Service, response_ms: Int?, users: Size)
     @limit < old @limit or @limit == 1
   }
 
+  // A ceiling falls only once in a spell of trouble, and only if the service was a quarter full
+  // at that spell's first probe.
+  claim if @ceiling < old @ceiling <= service.capacity {
+    @bad_probes == 6 and 4 * @users_at_onset >= old @ceiling
+  }
+
+  claim if response_ms is some(ms) and ms <= service.target_ms {
+    @bad_probes == 0
+  } else {
+    @bad_probes == old @bad_probes + 1
+      and @ceiling <= old @ceiling
+      and @users_at_onset == if old @bad_probes == 0 { users } else { old @users_at_onset }
+  }
+
   is_good = response_ms is some(ms) and ms <= service.target_ms
   @response_ms = response_ms
   @bad_probes = if is_good { 0 } else { @bad_probes + 1 }
