@@ -13,6 +13,7 @@
 10. Each finish is measured at most once, and no change in the times in use alters anyone's place or session.
 11. Saying that I'll be back never leaves me less time than a plain check-in would, and changes nobody else's deadline.
 12. Unless I leave, my session is held for as long as a reply's `expires_in_seconds` says. The one exception is that a first step starts a new deadline.
+13. Trouble on a service that's under a quarter full never lowers its ceiling.
 
 ## Other rules that a user would notice
 - A drain stops admissions as well as joins, so the "current applicants" who finish are those already admitted. Those waiting keep their places while they check in, in case the line reopens.

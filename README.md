@@ -70,7 +70,7 @@ On four cores it answered 15,000 to 25,000 calls a second, and held a million sh
 
 ## How it sets the pace
 
-- **Each service has a limit** (src/gauge.stet). A slow or failed probe cuts it by a quarter, and a good one adds 5% of the capacity. Six bad probes in a row also lower its ceiling toward the load at which the trouble began, and that recovers over an hour or two of use. While a service's last probe has failed, nobody is admitted.
+- **Each service has a limit** (src/gauge.stet). A slow or failed probe cuts it by a quarter, and a good one adds 5% of the capacity. Six bad probes in a row also lower its ceiling toward the load at which the trouble began, and that recovers over an hour or two of use. They do so only if that load, which is the sessions that are on its step and aren't quiet, was at least a quarter of the ceiling. While a service's last probe has failed, nobody is admitted.
 - **Each service has a forecast** (src/pace.stet). If 300 people are on a 10-minute form, 30 a minute will reach a 2-minute upload, which should then expect 60 at once.
 - **Once a second** (src/rounds.stet), the room (src/admission.stet) admits as many from the front as keep every forecast within its limit.
 - **A session is *quiet*** once more than `quiet_seconds` have passed since its admission or its last call. It then counts in no service's load, forecast or ceiling. It keeps its deadline, counts toward the operator's limit, and holds up a drain. Any join, check-in or step call wakes it, even if that puts a service over its limit.
@@ -119,6 +119,7 @@ The proofs take the store and its indexes on trust, and cover only calls that ca
 - A service's load is counted from just the sessions that aren't quiet. With `quiet_seconds` set, the count itself is only tested, and the forecasts depend on it.
 - Given the finishers who are in the mean, each time in use is as "How it sets the pace" says. Without `step_samples`, it's `step_seconds`.
 - A good probe raises a service's limit unless it's at its ceiling, and a bad one lowers it, but not below one. After a failed one, it counts as zero.
+- A ceiling falls only at the sixth bad probe in a row, and only if the count of users that came with the first was at least a quarter of it.
 
 **Checked at run time:** no change removes someone before their deadline unless a signed-in caller made it. A config is refused at startup if `idle_seconds` is less than two check-ins plus the grace period, or `quiet_seconds` is less than two check-ins. Even so, a session can lapse within a grace period if it's unused, or has had no step call for `stall_seconds`.
 
@@ -132,7 +133,7 @@ The proofs take the store and its indexes on trust, and cover only calls that ca
 - The replies, including `ahead`, `expires_in_seconds` and the estimates.
 - That sessions in older data get the whole of `stall_seconds` and `quiet_seconds`, and aren't measured if they had begun.
 - That newcomers leave enough memory for everyone else to reconnect, unless a restart lowers the memory limit, and that a session's calls are taken even when memory is full.
-- The probes, how far each one moves a limit, and the ceiling, including that it leaves out quiet sessions.
+- The probes, how far each one moves a limit or a ceiling, and that the users who are counted for it are those on its step who aren't quiet.
 - `/healthz`, sign-in, and that places, sessions, holds, measurements, the operator's limit and a drain survive a crash.
 
 The tests include a plain model that's compared with the real store and rounds, thousands of applicants dropped at once, and the whole worker under disk and network faults and short of memory.

@@ -14,7 +14,7 @@ pub data Service is Json {
 
 pub const probe_interval = 5s
 
-// Half a minute of bad probes is an overload, and not a blip.
+// Half a minute of bad probes is an overload, unless the service was under a quarter full.
 const overload_probes = 6
 
 // It takes two hours of good probes at full load to regain a whole capacity.
@@ -72,8 +72,8 @@ pub fn Gauge.record(edit self, service: Service, response_ms: Int?, users: Size)
     credit = @credit + service.capacity * min(users, @ceiling) / @ceiling
     @ceiling = min(@ceiling + credit / recovery_probes, service.capacity)
     @credit = credit % recovery_probes
-  } else if @bad_probes == overload_probes and @users_at_onset > 0 {
-    // The load may not be to blame, so one spell of trouble can at most halve the ceiling.
+  } else if @bad_probes == overload_probes and 4 * @users_at_onset >= @ceiling {
+    // Even then the load may not be to blame, so one spell of trouble can at most halve it.
     @ceiling = (@users_at_onset * 9 / 10).clamp(@ceiling.ceil_div(2), @ceiling)
   }
 

@@ -39,6 +39,25 @@ test "a service that's slow when idle gets a trickle, and its whole capacity onc
 
 test "one spell of trouble at most halves the ceiling" {
   var gauge = Gauge(service)
-  gauge.repeat(1000, none, users: 3)
+  gauge.repeat(1000, none, users: 25)
   expect gauge.ceiling == 50
+}
+
+test "outages leave the ceiling alone while one person is on the service" {
+  var gauge = Gauge(service)
+  for _ in 0..3 {
+    gauge.repeat(7, none, users: 1)
+    gauge.repeat(20, 100, users: 1)
+    expect gauge.usable_limit() == 100
+  }
+}
+
+test "the quarter is of the ceiling, and of those who were there when the trouble began" {
+  (at_onset, ceiling) = each((12, 50), (13, 25))
+  var gauge = Gauge(service)
+  gauge.repeat(6, 2000, users: 25)
+  gauge.repeat(1, 100)
+  gauge.repeat(1, 2000, users: at_onset)
+  gauge.repeat(5, 2000, users: each(0, 50))
+  expect gauge.ceiling == ceiling
 }

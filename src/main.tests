@@ -439,6 +439,7 @@ test "each service is judged by its own target" {
 
 test "an overload lowers the ceiling only of the service that had applicants" {
   with_worker(() => {
+    restart_with_setting(`"form": { "capacity": 20`, `"form": { "capacity": 4`)
     _ = join("ann")
     wait(2s)
     expect reach("ann", "form") == 204
@@ -447,7 +448,7 @@ test "an overload lowers the ceiling only of the service that had applicants" {
     wait(45s)
     for name in services { set_peer(name, :ok) }
     wait(120s)
-    expect services.map(name => status().int_at("services.{name}.limit")) == [20, 10]
+    expect services.map(name => status().int_at("services.{name}.limit")) == [20, 2]
   })
 }
 

@@ -88,7 +88,7 @@ test "a session that hasn't begun goes quiet too, and can still begin" {
 }
 
 test "an overload doesn't lower the ceiling of a service whose only applicant is quiet" {
-  with_full_limits(adaptive_portal, () => {
+  with_full_limits(adaptive_portal.replace(`"capacity": 100`, `"capacity": 4`), () => {
     admit_ann_before([])
     _ = join("bob")
     next_second()
@@ -99,7 +99,7 @@ test "an overload doesn't lower the ceiling of a service whose only applicant is
     pass_seconds(45, ["bob"])
     for name in ["form", "upload"] { set_peer(name, :ok) }
     wait(120s)
-    expect per_service("limit") == [100, 100, 50]
+    expect per_service("limit") == [4, 4, 2]
   })
 }
 
