@@ -1,0 +1,53 @@
+// Scenes about the estimates that people are given while there's room for them.
+import server/scenarios { wait }
+import ./scenes {
+  adaptive_portal, check_in, join, next_second, set_limit, status, with_config, with_full_limits,
+}
+
+with scenarios
+
+fn with_service(config: Str, name: Str, capacity: Int, step_seconds: Int) -> Text {
+  config.replace(
+    "\"{name}\": \{ \"capacity\": 100, \"step_seconds\": 10",
+    "\"{name}\": \{ \"capacity\": {capacity}, \"step_seconds\": {step_seconds}",
+  )
+}
+
+test "the operator's limit delays only those beyond its free seats" {
+  var config = with_service(adaptive_portal, "identity", 10, 10)
+  for name in ["form", "upload"] { config = with_service(config, name, 1000, 100) }
+  with_full_limits(config, () => {
+    set_limit(30)
+    for number in 1..=30 { _ = join("t{number}") }
+    next_second()
+    expect status().int_at("sessions") == 10
+
+    for (limit, estimate) in [(30, "20"), (25, "42"), (10, "420"), (0, "null")] {
+      set_limit(limit)
+      last = check_in("t30")
+      expect last.int_at("ahead") == 19 and last.json_at("estimate_seconds") == estimate
+    }
+  })
+}
+
+const roomy_portal = `
+  { "timing": { "check_in_seconds": 15, "grace_seconds": 120, "quiet_seconds": 45 }, "services": {
+    "identity": { "capacity": 2000, "step_seconds": 120, "target_ms": 800 },
+    "form": { "capacity": 1000, "step_seconds": 900, "target_ms": 500 },
+    "upload": { "capacity": 1000, "step_seconds": 180, "target_ms": 1500 }
+  } }
+  `
+
+test "limits that are still climbing delay nobody who'll fit for longer than the climb" {
+  set_time_limit(120s)
+  with_config(roomy_portal, () => {
+    wait(100ms)
+    for number in 1..1000 { _ = join("t{number}") }
+    var last = join("last")
+    while last.text_at("state") == "waiting" {
+      expect last.int_at("estimate_seconds") <= 50
+      wait(Duration.from_seconds(last.int_at("check_in_seconds")))
+      last = check_in("last")
+    }
+  })
+}
