@@ -37,7 +37,7 @@
 - Steps may come in any order, and a session that keeps making step calls has no greatest length.
 - `expires_in_seconds` is on the room's clock, so a pause or downtime makes the session last longer than it said. It's never negative: a call that comes between a session's last second and its removal, in the same round, is told 0.
 - `ahead` counts only those who are present, so it can grow when someone reconnects.
-- An estimate assumes that the portal runs at its ceilings, so it errs on the short side, and by more while a service is slow. It's null during a drain, a service's outage or a limit of 0.
+- An estimate assumes that every probe from now on is good, so it errs on the short side while a service stays slow. It's null during a drain, a service's outage or a limit of 0.
 - A service that's slow even when idle still gets one applicant at a time.
 - A restart with too little memory for the saved line can make the worker refuse reconnections to the line. It still takes a session's calls.
 - At most 1,000 people are admitted in a second.

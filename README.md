@@ -73,6 +73,7 @@ On four cores it answered 15,000 to 25,000 calls a second, and held a million sh
 - **Each service has a limit** (src/gauge.stet). A slow or failed probe cuts it by a quarter, and a good one adds 5% of the capacity. Six bad probes in a row also lower its ceiling toward the load at which the trouble began, and that recovers over an hour or two of use. They do so only if that load, which is the sessions that are on its step and aren't quiet, was at least a quarter of the ceiling. While a service's last probe has failed, nobody is admitted.
 - **Each service has a forecast** (src/pace.stet). If 300 people are on a 10-minute form, 30 a minute will reach a 2-minute upload, which should then expect 60 at once.
 - **Once a second** (src/rounds.stet), the room (src/admission.stet) admits as many from the front as keep every forecast within its limit.
+- **An estimate** is the longer of two delays, and at least 1. The operator's limit delays only those beyond its free seats, at the rate at which its sessions finish. The services delay someone by the time that good probes need to bring the limits back to their ceilings, plus the rate of the tightest ceiling for those who wouldn't fit even then, but never by more than that rate for everyone. **A turn can still come early,** as when people leave or the limit is raised, so applicants should keep checking in.
 - **A session is *quiet*** once more than `quiet_seconds` have passed since its admission or its last call. It then counts in no service's load, forecast or ceiling. It keeps its deadline, counts toward the operator's limit, and holds up a drain. Any join, check-in or step call wakes it, even if that puts a service over its limit.
 - **Each step has a *time in use*** (src/measurements.stet), for forecasts, admissions and estimates. That's its `step_seconds`, or with `step_samples`, the mean over that many of the latest finishers, rounded up. Each one who is missing counts as `step_seconds`. Measurements survive a restart.
 - **A *finisher*** has called all three steps, and ends by `DELETE`. Their time on a step is the total of their visits, to which each gap between calls adds at most `quiet_seconds`. It counts as at least 1, and at most ten times `step_seconds` or 86,400, whichever is less.

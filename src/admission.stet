@@ -13,8 +13,9 @@ fn Room.allowance(self, wanted: Size) -> Size {
 pub fn Room.estimate_seconds(self, ahead: Size, pace: Pace, timing: Timing) -> Int? {
   if @is_draining { return none }
   people = ahead + 1
-  if @allowance(people) == people and pace.can_bear(@load(timing), people) { return 1 }
-  pace.seconds_to_admit(people, @max_sessions)
+  seconds = max(1, try pace.services_delay(@load(timing), people))
+  limit = @max_sessions else return seconds
+  max(seconds, try pace.limit_delay(limit, people - @allowance(people)))
 }
 
 // Returns the first of those who are waiting and present.

@@ -12,6 +12,9 @@ pub data Service is Json {
   target_ms: Milliseconds,  // A slower response means that it's struggling.
 }
 
+// What a good probe adds to its limit.
+fn Service.rise(self) -> Int { @capacity.ceil_div(20) }
+
 pub const probe_interval = 5s
 
 // Half a minute of bad probes is an overload, unless the service was under a quarter full.
@@ -78,8 +81,13 @@ pub fn Gauge.record(edit self, service: Service, response_ms: Int?, users: Size)
   }
 
   // A service that's slow even when idle still gets a trickle of applicants.
-  wanted = if is_good { @limit + service.capacity.ceil_div(20) } else { @limit * 3 / 4 }
+  wanted = if is_good { @limit + service.rise() } else { @limit * 3 / 4 }
   @limit = wanted.clamp(1, @ceiling)
+}
+
+// Returns how long good probes need to bring the limit back to the ceiling.
+pub fn Gauge.recovery_seconds(self, service: Service) -> Size {
+  (@ceiling - @limit).ceil_div(service.rise()) * probe_interval.seconds()
 }
 
 // Nobody should be sent toward a service that isn't answering.

@@ -37,6 +37,18 @@ test "a service that's slow when idle gets a trickle, and its whole capacity onc
   expect gauge.usable_limit() == 100
 }
 
+test "recovery takes as long as it says" {
+  var gauge = Gauge(service)
+  gauge.repeat(each(0..=16), 2000, users: each(0, 70))
+  var probed = copy gauge, seconds = 0
+  while probed.limit < probed.ceiling {
+    probed.repeat(1, 100)
+    seconds += 5
+  }
+
+  expect gauge.recovery_seconds(service) == seconds
+}
+
 test "one spell of trouble at most halves the ceiling" {
   var gauge = Gauge(service)
   gauge.repeat(1000, none, users: 25)

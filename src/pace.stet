@@ -1,5 +1,5 @@
 // Predicts the load on each service, and from that how many more applicants the portal can take.
-import ./gauge { Gauge }
+import ./gauge { Gauge, Service }
 import ./steps { PerStep, Step, per_step }
 import ./units { Headcount, Seconds }
 
@@ -12,19 +12,26 @@ pub data Pace {
   limits: PerStep<Headcount>,      // how many applicants each service can bear at once, for now
   ceilings: PerStep<Headcount>,    // what the limits return to once any trouble has passed
   step_seconds: PerStep<Seconds>,  // how long an applicant typically spends on each step
+  recovery_seconds: Size = 0,      // how long good probes need to bring every limit to its ceiling
 }
 
-pub fn Pace.of(step_seconds: PerStep<Seconds>, gauges: PerStep<Gauge>) -> Pace {
+pub fn Pace.of(
+  services: PerStep<Service>,
+  step_seconds: PerStep<Seconds>,
+  gauges: PerStep<Gauge>,
+) -> Pace {
   claim every step: Step {
     gauge = gauges.at(step)
     result.limits.at(step) == (if gauge.response_ms is none { 0 } else { gauge.limit })
       and result.step_seconds.at(step) == step_seconds.at(step)
   }
 
+  recovery = per_step(step => gauges.at(step).recovery_seconds(services.at(step)))
   Pace {
     limits: per_step(step => gauges.at(step).usable_limit()),
     ceilings: per_step(step => Headcount(gauges.at(step).ceiling)),
     step_seconds,
+    recovery_seconds: max(recovery.identity, max(recovery.form, recovery.upload)),
   }
 }
 
@@ -113,23 +120,44 @@ pub fn Pace.openings(self, load: Load, wanted: Size) -> Size {
     result > 0 or @limits.identity == 0 or @limits.form == 0 or @limits.upload == 0
   }
 
-  var count: Size = 0
-  while count < wanted and @can_bear(load, count + 1) { count += 1 }
-  count
+  // Every check-in asks this for its estimate, so it doesn't count them one by one.
+  var fewest: Size = 0, most = wanted
+  while fewest < most {
+    invariant fewest <= most <= wanted
+    invariant fewest == 0 or @has_capacity(crowd_of(load, fewest))
+    invariant most == wanted or not @has_capacity(crowd_of(load, most + 1))
+
+    middle = most - (most - fewest) / 2
+    if @can_bear(load, middle) { fewest = middle } else { most = middle - 1 }
+  }
+
+  fewest
+}
+
+// Returns how long the services hold up the last of these `people`, or none if one lets nobody in.
+pub fn Pace.services_delay(self, load: Load, people: Size) -> Int? {
+  if Step.all.any(step => @limits.at(step) == 0) { return none }
+  if @can_bear(load, people) { return 0 }
+
+  recovered = Pace { ..self, limits: @ceilings }
+  left_over = people - recovered.openings(load, people)
+  min(try @seconds_to_admit(people), @recovery_seconds + try @seconds_to_admit(left_over))
+}
+
+// The same for the operator's limit, which only holds up those beyond its free seats.
+pub fn Pace.limit_delay(self, limit: Headcount, people_beyond: Size) -> Int? {
+  turnover_seconds(people_beyond, limit, Step.all.sum(step => Int(@step_seconds.at(step))))
 }
 
 // Returns how long it takes a full portal to admit this many people, at the rate of its tightest
-// ceiling, since the limits swing too much to plan by. It's none if some limit lets nobody in.
-pub fn Pace.seconds_to_admit(self, people: Size, max_sessions: Headcount?) -> Int? {
-  var slowest = 0, session_seconds = 0
+// ceiling, since the limits swing too much to plan by.
+fn Pace.seconds_to_admit(self, people: Size) -> Int? {
+  var slowest = 0
   for step in Step.all {
-    if @limits.at(step) == 0 { return none }
     slowest = max(slowest, try turnover_seconds(people, @ceilings.at(step), @step_seconds.at(step)))
-    session_seconds += @step_seconds.at(step)
   }
 
-  limit = max_sessions else return slowest
-  max(slowest, try turnover_seconds(people, limit, session_seconds))
+  slowest
 }
 
 fn turnover_seconds(people: Size, seats: Headcount, seconds_each: Int) -> Int? {

@@ -24,7 +24,7 @@ fn Panel.set(edit self, step: Step, gauge: Gauge) { @gauges.at(step) = gauge }
 // Call this inside the change that acts on it, since any finish may change the times in use.
 pub fn current_pace(room: Room, gauges: PerStep<Gauge>) -> Pace {
   Policy { services, step_samples, .. } = policy.current()
-  Pace.of(room.times_in_use(services, step_samples), gauges)
+  Pace.of(services, room.times_in_use(services, step_samples), gauges)
 }
 
 pub fn urls_from_env() -> PerStep<Url> {

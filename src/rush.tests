@@ -54,7 +54,7 @@ fn Rush.new(crowd: Size, seed: u64) -> Rush {
 fn Rush.run(edit self, minutes: Int) -> Tally {
   for _ in 0..minutes * 60 {
     if @second % 5 == 0 { @probe() }
-    current = Pace.of(@hall.times_in_use(services, @step_samples), @gauges)
+    current = Pace.of(services, @hall.times_in_use(services, @step_samples), @gauges)
     @hall.tick(silence: 0s, @timing)
     expect @hall.expire(1000, @timing) == 0 or @has_no_shows
     @hall.admit(1000, current, silence: 0s, @timing)

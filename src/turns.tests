@@ -43,7 +43,7 @@ test "someone who'll fit is never told to wait for longer than the limits take t
 
     probes += 1
 
-    current = Pace.of(hall.times_in_use(services, step_samples: none), gauges)
+    current = Pace.of(services, hall.times_in_use(services, step_samples: none), gauges)
     last = hall.check_in("{crowd}", timing) else panic("no time has passed in the room")
     if not last.stage.has_session() {
       estimate = hall.estimate_seconds(hall.count_ahead(last), current, timing)
