@@ -16,14 +16,19 @@ fn sampling(step_samples: Int?) -> Text {
 fn times_in_use() -> List<Int> { per_service("step_seconds") }
 fn measured() -> Int { status().int_at("measured") }
 
-// Gets a session, and spends so many seconds on each visit, checking in all the while.
-fn visit(ticket: Str, visits: [(Str, Int)]) {
-  _ = join(ticket)
-  next_second()
+// Spends so many seconds on each visit, checking in all the while.
+fn go_through(ticket: Str, visits: [(Str, Int)]) {
   for (step, seconds) in visits {
     expect reach(ticket, step) == 204
     pass_seconds(seconds, [ticket])
   }
+}
+
+// Gets a session, and begins at once.
+fn visit(ticket: Str, visits: [(Str, Int)]) {
+  _ = join(ticket)
+  next_second()
+  go_through(ticket, visits)
 }
 
 fn finish(ticket: Str, identity: Int, form: Int, upload: Int) {
@@ -91,6 +96,37 @@ test "every visit counts, within bounds, and only a finisher is measured" {
 
     finish("dee", 2, 120, 2)
     expect times_in_use() == [2, 100, 2]
+  })
+}
+
+// Gets a session, and lets so many seconds pass before its first step call.
+fn hesitate(ticket: Str, seconds: Int, checks_in: Bool = true) {
+  _ = join(ticket)
+  next_second()
+  pass_seconds(seconds, if checks_in { [ticket] } else { [] })
+}
+
+test "the wait to begin counts as time on identity, but not as a call of it" {
+  with_full_limits(adaptive_portal, () => {
+    hesitate("ann", 4)
+    go_through("ann", [("identity", 2), ("form", 10), ("upload", 3)])
+    _ = leave("ann")
+    expect times_in_use() == [6, 10, 3]
+
+    hesitate("bob", 9, checks_in: false)
+    go_through("bob", [("identity", 2), ("form", 3), ("upload", 4)])
+    _ = leave("bob")
+    expect times_in_use() == [7, 3, 4]
+
+    hesitate("cy", 3)
+    go_through("cy", [("form", 5), ("identity", 2), ("upload", 2)])
+    _ = leave("cy")
+    expect times_in_use() == [5, 5, 2]
+
+    hesitate("dee", 3)
+    go_through("dee", [("form", 2), ("upload", 1)])
+    _ = leave("dee")
+    expect times_in_use() == [5, 5, 2]
   })
 }
 

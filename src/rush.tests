@@ -28,6 +28,7 @@ type Rush {
   really_bears: PerStep<Int>,
   really_takes: PerStep<Int>,
   has_no_shows: Bool = false,  // One in five closes the tab on being admitted.
+  takes_to_begin: Int = 1,
   rng: random.Rng,
   second: Int = 0,
   tally: Tally = Tally {},
@@ -93,7 +94,7 @@ fn Rush.act(edit self, at: Size, current: Pace) {
         error = ((person.expects_entry_at else @second) - @second).abs()
         @tally.worst_estimate_error = max(@tally.worst_estimate_error, error)
         person.steps_begun = 0
-        person.acts_at += 1
+        person.acts_at += @takes_to_begin
       } else {
         ahead = @hall.count_ahead(applicant)
         estimate =
@@ -183,4 +184,13 @@ test "measuring keeps uploads from being swamped when identity takes half its st
   expect with_identity_taking(60, none).peak_uploads > 60 * 5 / 4
   measured = with_identity_taking(60, 200)
   expect measured.peak_uploads <= 60 * 5 / 4 and measured.finished >= 900 * 3 / 4
+}
+
+test "measuring doesn't starve the portal when people take longer to begin than on identity" {
+  set_time_limit(120s)
+  var rush = Rush(3000, 1)
+  rush.takes_to_begin = 20
+  rush.really_takes.identity = 10
+  rush.step_samples = 200
+  expect settled(rush).finished >= 900 * 2 / 3
 }
