@@ -75,6 +75,12 @@ data Person {
 
 fn Person.is_present_in_line(self) -> Bool { not @is_admitted and @silent_for <= 2 }
 
+// A second counts in a service's load just when it counts in the time that's measured for its step,
+// or the forecast would divide one by the other and get the wrong flow.
+fn Person.weighs_on(self, timing: Timing) -> Step? {
+  if @is_admitted and not @is_quiet(timing) { @step else :identity } else { none }
+}
+
 fn Person.is_quiet(self, timing: Timing) -> Bool {
   timing.quiet_seconds is some(quiet) and @unheard_for > quiet
 }
@@ -97,11 +103,7 @@ data Model {
   no_calls_for: Int = 0,
 }
 
-fn Model.load(self, step: Step) -> Int {
-  @people.count(
-    it => it.is_admitted and not it.is_quiet(@timing) and (it.step else :identity) == step
-  )
-}
+fn Model.load(self, step: Step) -> Int { @people.count(it => it.weighs_on(@timing) == step) }
 
 fn Model.time_in_use(self, step: Step) -> Int {
   configured = services.at(step).step_seconds
@@ -180,9 +182,7 @@ fn Model.pass_second(edit self, batch: SmallBatch) {
     person.on_step_for += 1
     person.unheard_for += 1
     person.due_back_in -= 1
-    if person.step is some(step) and not person.is_quiet(@timing) {
-      person.seconds_spent.push(step)
-    }
+    if person.weighs_on(@timing) is some(step) { person.seconds_spent.push(step) }
   }
 
   @people.retain(person => person.seconds_left() >= 0)
@@ -310,19 +310,20 @@ test "the room agrees with a plain list when sessions can go quiet" (
   compare([Event.everyone_joins, :pass_seconds(1)] + events, batch, quiet_seconds)
 }
 
-// A call for a step, and whatever happens before the next.
+// An admission or a call for a step, and whatever happens before the next.
 data Visit { seconds: Few, meanwhile: Event? }
 
 // Generated events seldom make a finisher, so here each name tries to go through every step.
 test "the room agrees with a plain list when finishers are measured" (
-  journeys: [PerStep<Visit>; 6],
+  journeys: [(Visit, PerStep<Visit>); 6],
   quiet_seconds: QuietSeconds?,
   step_samples: FewSamples,
 ) {
   var events: List<Event> = []
-  for turn, journey in journeys {
+  for turn, (hesitation, journey) in journeys {
     name = Name.all[turn % 4]
-    events.append([:everyone_joins, :pass_seconds(1)])
+    events.append([:everyone_joins, :pass_seconds(1), :pass_seconds(hesitation.seconds)])
+    if hesitation.meanwhile is some(event) { events.push(event) }
     for step in Step.all {
       visit = journey.at(step)
       events.append([:reach(name, step), :pass_seconds(visit.seconds), :everyone_joins])
