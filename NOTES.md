@@ -25,6 +25,7 @@
 - The latest 1,000 finishers are kept, with their totals uncapped. So a restart with a larger `step_samples` brings earlier ones back, and one with another `step_seconds` caps them all by that.
 - `DELETE /measurements` doesn't touch the sessions under way. They're measured in full when they finish, including any time that an outage cost them.
 - Sessions in data from before `quiet_seconds` existed count as heard from at the upgrade, and those that had already begun aren't measured.
+- In data from before the wait to begin was measured, the finishers are unchanged. A session that hadn't begun counts that wait from its last call or its admission, and one that had counts none.
 - Only the first few check-ins renew a session that hasn't begun. After those it can lapse even within a grace period.
 - Deadlines count the worker's one-second rounds, so they stretch while it's down, paused or unable to save, and changing the machine's clock doesn't move them.
 - The silence that leads to a pause is measured in real time, and its first `check_in_seconds` count against everyone, as they do again after each restart. A call ends it even if it's made with an operator's token, or can't be saved.

@@ -55,7 +55,7 @@ It's read at startup, and config.json is an example.
 | Setting | Default | Meaning |
 |-|-|-|
 | `services.S.capacity` | required | How many applicants the service bears at once on a good day. The worker aims for this, but chance alone can bring a third more, and a crowd that moves in step nearly twice as many (below), so leave some margin |
-| `services.S.step_seconds` | required | How long an applicant typically spends on that step. With `step_samples`, it's a first guess |
+| `services.S.step_seconds` | required | How long an applicant typically spends on that step. For identity, include the wait from admission to the first step call. With `step_samples`, it's a first guess |
 | `services.S.target_ms` | required | A slower probe means that it's struggling. After four times this, the probe has failed |
 | `timing.check_in_seconds` | 15 | Someone who's silent for two of these is *away*, and others may pass them |
 | `timing.grace_seconds` | 120 | How long they can be away and keep their place |
@@ -76,7 +76,9 @@ On four cores it answered 15,000 to 25,000 calls a second, and held a million sh
 - **An estimate** is the longer of two delays, and at least 1. The operator's limit delays only those beyond its free seats, at the rate at which its sessions finish. The services delay someone by the time that good probes need to bring the limits back to their ceilings, plus the rate of the tightest ceiling for those who wouldn't fit even then, but never by more than that rate for everyone. **A turn can still come early,** as when people leave or the limit is raised, so applicants should keep checking in.
 - **A session is *quiet*** once more than `quiet_seconds` have passed since its admission or its last call. It then counts in no service's load, forecast or ceiling. It keeps its deadline, counts toward the operator's limit, and holds up a drain. Any join, check-in or step call wakes it, even if that puts a service over its limit.
 - **Each step has a *time in use*** (src/measurements.stet), for forecasts, admissions and estimates. That's its `step_seconds`, or with `step_samples`, the mean over that many of the latest finishers, rounded up. Each one who is missing counts as `step_seconds`. Measurements survive a restart.
-- **A *finisher*** has called all three steps, and ends by `DELETE`. Their time on a step is the total of their visits, to which each gap between calls adds at most `quiet_seconds`. It counts as at least 1, and at most ten times `step_seconds` or 86,400, whichever is less.
+- **A *finisher*** has called all three steps, and ends by `DELETE`. Their time on a step is the total of their visits, to which each gap between calls adds at most `quiet_seconds`. Identity also gets the time from their admission to their first step call, in the same way, though that wait isn't a call of it. Each total counts as at least 1, and at most ten times `step_seconds` or 86,400, whichever is less.
+
+**Tabs that check in but never begin still slow the line.** They count as load on identity until they lapse, and are never measured.
 
 The forecast can be too low in three ways:
 
@@ -108,7 +110,7 @@ The proofs take the store and its indexes on trust, and cover only calls that ca
 - No check-in extends a begun session past `stall_seconds` plus `idle_seconds` after its last step call. Up to that bound, `back_in_seconds` holds it for as long as was asked, and never for less than a plain check-in would. In every other way, that call is a plain check-in.
 - The time that's worked out for `expires_in_seconds` ends on the session's deadline, or is 0 if that has passed. A begun session lasts at least that long unless its applicant leaves. An unused one gets a new deadline at its first step, which can be earlier.
 - Being quiet changes none of these answers or deadlines. Admission, and each join, check-in or step call, counts as hearing from a session.
-- Each of a begun session's calls adds the gap since its last one, up to `quiet_seconds`, to the step that it was on. Leaving saves those totals if `step_samples` is set and all three steps were called, and not otherwise. Sessions that began under a version without measurements are left out.
+- Each of a session's calls adds the gap since its last one or its admission, up to `quiet_seconds`, to the step that it was on, or to its wait to begin. Leaving saves those totals, with that wait in identity's, if `step_samples` is set and all three steps were called, and not otherwise. Sessions that began under a version without measurements are left out.
 
 **Of the parts of a round:**
 

@@ -38,6 +38,7 @@ fn Room.start_session(edit self, ticket: Str, applicant: Applicant, timing: Timi
     and now.number == applicant.number
     and now.reminders == 0
     and now.heard_at == @call_clock
+    and now.hesitation == 0
     and now.deadline == applicant.deadline + timing.grace_seconds + timing.start_seconds
   claim @applicants.differs_only_at(old @applicants, ticket)
   claim @has_more_sessions(old self, 1)
@@ -50,6 +51,7 @@ fn Room.start_session(edit self, ticket: Str, applicant: Applicant, timing: Timi
     deadline,
     reminders: 0,
     heard_at: @call_clock,
+    hesitation: 0,
   }
 
   @applicants.put(ticket, session)
@@ -89,6 +91,7 @@ spec fn Room.has_only_admitted_since(self, before: Room, timing: Timing) -> Bool
         and now.number == was.number
         and now.reminders == 0
         and now.heard_at == @call_clock
+        and now.hesitation == 0
         and now.deadline == was.deadline + timing.grace_seconds + timing.start_seconds
   }
 }

@@ -9,17 +9,25 @@ spec fn Applicant.has_called_every_step(self) -> Bool {
   @stage is :applying(_) and @has_called(:identity) and @has_called(:form) and @has_called(:upload)
 }
 
-// Their total on a step, if their next call comes at `now`.
+// How much of the gap since their last call counts, if the next comes at `now`.
+spec fn Applicant.gap_until(self, now: Int, timing: Timing) -> Int {
+  if timing.quiet_seconds is some(quiet) and now > @heard_at + quiet { return quiet }
+  now - @heard_at
+}
+
+spec fn Applicant.hesitation_by(self, now: Int, timing: Timing) -> Int {
+  if @stage is :admitted { @hesitation + @gap_until(now, timing) } else { @hesitation }
+}
+
+// The total of their visits to a step, if their next call comes at `now`.
 spec fn Applicant.seconds_on(self, step: Step, now: Int, timing: Timing) -> Int {
   spent = @spent else return 0
   earlier = spent.at(step) else 0
-  if @stage != :applying(step) { return earlier }
-  if timing.quiet_seconds is some(quiet) and now > @heard_at + quiet { return earlier + quiet }
-  earlier + now - @heard_at
+  if @stage == :applying(step) { earlier + @gap_until(now, timing) } else { earlier }
 }
 
 spec fn Applicant.has_timed_call_since(self, was: Applicant, now: Int, timing: Timing) -> Bool {
-  @heard_at == now and match @spent {
+  @heard_at == now and @hesitation == was.hesitation_by(now, timing) and match @spent {
     none => was.spent is none
     some(spent) => was.spent is not none and every step: Step {
       match spent.at(step) {
@@ -30,21 +38,26 @@ spec fn Applicant.has_timed_call_since(self, was: Applicant, now: Int, timing: T
   }
 }
 
-// Adds the gap since a session's last call to the step that it was on.
+// Adds the gap since a session's last call to the step that it was on, or to its hesitation.
 fn Applicant.record_call(edit self, now: Int, timing: Timing) {
-  gap = now - @heard_at
+  silence = now - @heard_at
+  gap = min(silence, timing.quiet_seconds else silence)
   @heard_at = now
+  if @stage is :admitted { @hesitation += gap }
 
   :applying(step) = @stage else return
   edit spent = @spent else return
-  spent.at(step) = (spent.at(step) else 0) + min(gap, timing.quiet_seconds else gap)
+  spent.at(step) = (spent.at(step) else 0) + gap
 }
 
 // Returns a leaver's total on each step, or none if they aren't a finisher.
 fn Applicant.totals(self) -> PerStep<Int>? {
   if @stage is not :applying(_) { return none }
   spent = try @spent
-  PerStep { identity: try spent.identity, form: try spent.form, upload: try spent.upload }
+
+  // They counted as load on identity while they hesitated, so that time has to count there too.
+  identity = @hesitation + try spent.identity
+  PerStep { identity, form: try spent.form, upload: try spent.upload }
 }
 
 fn Room.add_finisher(edit self, totals: PerStep<Int>) {

@@ -59,6 +59,7 @@ pub data Applicant {
   reminders: Int = 0,     // The check-ins that renewed their session before they began.
   last_step_at: Int = 0,  // When they last made a step call, on the room's `step_clock`.
   heard_at: Int = 0,      // A session's admission or its last call, on the room's `call_clock`.
+  hesitation: Int = 0,    // Their seconds from admission to their first step call, so far.
 
   // Their seconds on each step that they were on before their last call. It's none until they
   // begin, and stays so for a session that began before calls were timed.
@@ -235,7 +236,7 @@ spec fn Applicant.is_renewal_of(
         and @deadline == max(was.deadline, present_until + timing.grace_seconds)
         and @reminders == was.reminders + 1
     } else {
-      self == Applicant { ..was, heard_at: @heard_at, spent: @spent }
+      self == Applicant { ..was, heard_at: @heard_at, hesitation: @hesitation, spent: @spent }
     }
     :applying(_) => {
       stalls_at = clock + (was.last_step_at + timing.stall_seconds - room.step_clock)
@@ -375,6 +376,7 @@ pub fn Room.reach_step(edit self, ticket: Str, step: Step, timing: Timing) -> Bo
       and now.last_step_at == @step_clock
       and if was.stage is :admitted {
         now.heard_at == @call_clock
+          and now.hesitation == was.hesitation_by(@call_clock, timing)
           and now.spent is some(PerStep { identity: none, form: none, upload: none })
       } else {
         now.has_timed_call_since(was, @call_clock, timing)
@@ -409,7 +411,9 @@ pub fn Room.leave(edit self, ticket: Str, timing: Timing, step_samples: SampleCo
       and was.has_called_every_step() {
     @last_finish == old @last_finish + 1
       and @finishers.row(@last_finish) is some(totals)
-      and every step: Step { totals.at(step) == was.seconds_on(step, @call_clock, timing) }
+      and totals.identity == was.hesitation + was.seconds_on(:identity, @call_clock, timing)
+      and totals.form == was.seconds_on(:form, @call_clock, timing)
+      and totals.upload == was.seconds_on(:upload, @call_clock, timing)
   } else {
     @last_finish == old @last_finish and identical(@finishers, old @finishers)
   }

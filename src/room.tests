@@ -251,6 +251,15 @@ test "a session from before calls were timed is measured only if it hadn't begun
   expect hall.measured(1).size == measured
 }
 
+// Such data has no `hesitation`.
+test "a session from before the wait to begin was timed counts it from its last call" {
+  var hall = Room { call_clock: 50 }
+  hall.applicants.put("ann", Applicant { ..ann_at(:admitted), heard_at: 43 })
+  for step in Step.all { expect hall.reach_step("ann", step, Timing {}) }
+  hall.leave("ann", Timing {}, step_samples: 1)
+  expect hall.measured(1) == [PerStep { identity: 7, form: 0, upload: 0 }]
+}
+
 test "just the latest 1,000 finishers are kept" {
   var hall = Room {}
   for seconds in 1..=1500 { hall.see_ann_through(:admitted, seconds) }
