@@ -1,12 +1,11 @@
 #!/usr/bin/env python3
 """Sends more newcomers than the worker's memory can hold, though fewer than its max_tickets."""
 import json
-import secrets
-import time
 from concurrent.futures import ThreadPoolExecutor
 
 from harness import CONNECTIONS, GATEWAY, OPERATOR, Client
-from harness import call_for_each, join_until_admitted, start_portal, start_worker
+from harness import call_for_each, join_until_admitted, join_until_refused, start_portal
+from harness import start_worker, wait_until_all_are_away
 
 
 def start_small_worker(service_url, check_in_seconds, memory="48M", data="data"):
@@ -16,32 +15,6 @@ def start_small_worker(service_url, check_in_seconds, memory="48M", data="data")
     with open("config.json", "w") as file:
         json.dump({"timing": timing, "step_samples": 1, "services": services}, file)
     return start_worker(service_url, STET_MEMORY=memory, DATA=data)
-
-
-def join_until_refused():
-    """Returns the number of each ticket that got in. The tickets are as long as they may be."""
-
-    def join_some(_):
-        gateway, joined = Client(GATEWAY), []
-        while True:
-            ticket = secrets.token_hex(128)
-            status, reply = gateway.send("PUT", f"/tickets/{ticket}")
-            if status != 200:
-                assert (status, reply["error"]) == (409, "line_full"), (status, reply)
-                return joined
-            joined.append((ticket, reply["number"]))
-
-    with ThreadPoolExecutor(CONNECTIONS) as pool:
-        return dict(pair for share in pool.map(join_some, range(CONNECTIONS)) for pair in share)
-
-
-def wait_until_all_are_away():
-    operator, gateway = Client(OPERATOR), Client(GATEWAY)
-    deadline = time.monotonic() + 60
-    while operator.call("GET", "/status")["waiting"] > 0:
-        assert time.monotonic() < deadline, "the rounds have stopped"
-        gateway.call("POST", "/tickets/nobody/check-in", status=404)  # so that there's no pause
-        time.sleep(0.2)
 
 
 def reconnect_until_refused(tickets):

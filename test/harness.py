@@ -3,6 +3,7 @@ import http.client
 import http.server
 import json
 import os
+import secrets
 import subprocess
 import threading
 import time
@@ -39,7 +40,8 @@ class Client:
         self.connection.request(method, path, headers=self.headers)
         response = self.connection.getresponse()
         body = response.read()
-        return response.status, json.loads(body) if body else None
+        is_json = "json" in response.getheader("content-type", "")
+        return response.status, json.loads(body) if is_json else None
 
     def call(self, method, path, status=200):
         actual, reply = self.send(method, path)
@@ -67,7 +69,35 @@ def join_until_admitted(tickets):
         time.sleep(0.2)
 
 
-def start_worker(service_url, **settings):
+def join_until_refused():
+    """Returns the number of each ticket that got in. The tickets are as long as they may be."""
+
+    def join_some(_):
+        gateway, joined = Client(GATEWAY), []
+        while True:
+            ticket = secrets.token_hex(128)
+            status, reply = gateway.send("PUT", f"/tickets/{ticket}")
+            if status != 200:
+                assert (status, reply["error"]) == (409, "line_full"), (status, reply)
+                return joined
+            joined.append((ticket, reply["number"]))
+
+    with ThreadPoolExecutor(CONNECTIONS) as pool:
+        return dict(pair for share in pool.map(join_some, range(CONNECTIONS)) for pair in share)
+
+
+def wait_until_all_are_away():
+    operator, gateway = Client(OPERATOR), Client(GATEWAY)
+    deadline = time.monotonic() + 60
+    while operator.call("GET", "/status")["waiting"] > 0:
+        assert time.monotonic() < deadline, "the rounds have stopped"
+        gateway.call("POST", "/tickets/nobody/check-in", status=404)  # so that there's no pause
+        gateway.call("GET", "/healthz")
+        time.sleep(0.2)
+
+
+def try_to_start_worker(service_url, **settings):
+    """Returns the worker, or none if it refuses to start because it needs more memory."""
     environment = dict(
         os.environ,
         GATEWAY_TOKENS=f"gateway:{GATEWAY}",
@@ -78,6 +108,19 @@ def start_worker(service_url, **settings):
         **settings,
     )
     command = [os.environ["PROGRAM"], "--config", "config.json"]
-    worker = subprocess.Popen(command, env=environment, stdout=subprocess.PIPE)
-    assert worker.stdout.readline().startswith(b"ready")
+    with open("worker.log", "w") as log:
+        worker = subprocess.Popen(command, env=environment, stdout=subprocess.PIPE, stderr=log)
+    if worker.stdout.readline().startswith(b"ready"):
+        return worker
+
+    exit_code = worker.wait()
+    with open("worker.log") as log:
+        logged = log.read()
+    assert exit_code == 2 and "more memory is needed" in logged, (exit_code, logged)
+    return None
+
+
+def start_worker(service_url, **settings):
+    worker = try_to_start_worker(service_url, **settings)
+    assert worker, "it asked for more memory"
     return worker
