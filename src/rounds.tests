@@ -4,6 +4,7 @@ import system { FakeDisk, FakeEnv }
 import server/saved_state
 import ./gateway { Silence, Stopwatch }
 import ./gauge { Service }
+import ./health { Health, Verdict }
 import ./panels { warm_up }
 import ./policy { Policy }
 import ./portal { Gauges, Panel }
@@ -17,7 +18,7 @@ with Env = FakeEnv {}
 with Fs, Disk, FileInfo, FileControl = FakeDisk.new()
 with saved_state.Store = database.open_in("data")
 with settings.Given = settings.give(Policy { services }), Gauges = Panel(services)
-with Silence = Stopwatch()
+with Silence = Stopwatch(), Health = Verdict()
 
 // Each ticket is named after the number that it gets. Nobody is admitted until `warm_up`.
 fn line_up(crowd: Size) {
@@ -101,4 +102,22 @@ test "brief silences cost nobody their turn, whenever it comes" (
 
     expect check_in(1)?.number == 1
   }
+}
+
+type Milliseconds = Int where 0 <= it <= 30_000
+
+// The heartbeats go on being saved, so this stands for anything that stops only the rounds.
+test "the worker is unhealthy within 10 seconds of whenever the rounds stop" (
+  runs_for: Milliseconds,
+  crowd: Second,
+) {
+  line_up(crowd)
+  _ = tasks.race(() => {
+    _ = tasks.race(() => tasks.sleep(Duration.from_ms(runs_for)), () => run(timing))
+    expect Health.is_good()
+
+    // `/healthz` may repeat an answer for a quarter of a second.
+    _ = tasks.sleep(9750ms)
+    expect not Health.is_good()
+  }, health.watch)
 }

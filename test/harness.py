@@ -13,6 +13,7 @@ PORT = int(os.environ["PORT"])
 GATEWAY = "gateway-token-0123456789"
 OPERATOR = "operator-token-0123456789"
 CONNECTIONS = 16
+STEPS = ["identity", "form", "upload"]
 
 
 class HealthyService(http.server.BaseHTTPRequestHandler):
@@ -33,18 +34,18 @@ def start_portal():
 
 class Client:
     def __init__(self, token):
-        self.headers = {"authorization": f"Bearer {token}"}
+        self.headers = {"authorization": f"Bearer {token}", "content-type": "application/json"}
         self.connection = http.client.HTTPConnection("127.0.0.1", PORT, timeout=60)
 
-    def send(self, method, path):
-        self.connection.request(method, path, headers=self.headers)
+    def send(self, method, path, body=None):
+        self.connection.request(method, path, body and json.dumps(body), self.headers)
         response = self.connection.getresponse()
         body = response.read()
         is_json = "json" in response.getheader("content-type", "")
         return response.status, json.loads(body) if is_json else None
 
-    def call(self, method, path, status=200):
-        actual, reply = self.send(method, path)
+    def call(self, method, path, status=200, body=None):
+        actual, reply = self.send(method, path, body)
         assert actual == status, (method, path, actual, reply)
         return reply
 
@@ -69,13 +70,13 @@ def join_until_admitted(tickets):
         time.sleep(0.2)
 
 
-def join_until_refused():
-    """Returns the number of each ticket that got in. The tickets are as long as they may be."""
+def join_until_refused(ticket_size=256):
+    """Returns the number of each ticket that got in."""
 
     def join_some(_):
         gateway, joined = Client(GATEWAY), []
         while True:
-            ticket = secrets.token_hex(128)
+            ticket = secrets.token_urlsafe(ticket_size)[:ticket_size]
             status, reply = gateway.send("PUT", f"/tickets/{ticket}")
             if status != 200:
                 assert (status, reply["error"]) == (409, "line_full"), (status, reply)
@@ -124,3 +125,21 @@ def start_worker(service_url, **settings):
     worker = try_to_start_worker(service_url, **settings)
     assert worker, "it asked for more memory"
     return worker
+
+
+def stop(worker):
+    worker.kill()
+    worker.wait()
+
+
+def write_roomy_config(check_in_seconds):
+    """Nobody lapses under this config, and the portal bears everyone."""
+    service = {"capacity": 1_000_000, "step_seconds": 60, "target_ms": 10_000}
+    services = {name: service for name in STEPS}
+    timing = {"check_in_seconds": check_in_seconds, "grace_seconds": 3600, "idle_seconds": 7200}
+    with open("config.json", "w") as file:
+        json.dump({"timing": timing, "step_samples": 1, "services": services}, file)
+
+
+def set_limit(max_sessions):
+    Client(OPERATOR).call("PUT", "/limit", status=204, body={"max_sessions": max_sessions})
