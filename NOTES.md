@@ -14,6 +14,7 @@
 11. Saying that I'll be back never leaves me less time than a plain check-in would, and changes nobody else's deadline.
 12. Unless I leave, my session is held for as long as a reply's `expires_in_seconds` says. The one exception is that a first step starts a new deadline.
 13. Trouble on a service that's under a quarter full never lowers its ceiling.
+14. If the rounds have stopped, the worker doesn't say that it's healthy.
 
 ## Other rules that a user would notice
 - A drain stops admissions as well as joins, so the "current applicants" who finish are those already admitted. Those waiting keep their places while they check in, in case the line reopens.
@@ -44,4 +45,5 @@
 - At most 1,000 people are admitted in a second.
 - The operator's limit and a drain survive a restart. What the probes have learned doesn't: each limit starts again at half its capacity.
 - The worker saves a heartbeat once a second, even when the room is empty. `/healthz` says 503 if none has been saved for 4 seconds, and for 3 seconds after a heartbeat or a call for a ticket couldn't be saved, even for lack of memory.
+- The rounds count as stopped once 9 seconds have passed in which none has ended, or got through a full batch.
 - The worker keeps running once it's drained. SIGTERM stops it without a drain.

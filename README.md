@@ -40,7 +40,7 @@ An operator's token can also make these, and a token that's in both lists is an 
 | `PUT /drain`, `DELETE /drain` | Stops joins and admissions while those admitted finish, or reopens the line |
 | `DELETE /measurements` | Forgets the finishers so far. Use it after a portal outage, which spoils their times |
 
-`GET /healthz` needs no token. It says 503 within 5 seconds if the disk fails or hangs, and 200 within 5 seconds of its recovery, even if nobody calls. A failed probe, a drain or a pause doesn't make it unhealthy.
+`GET /healthz` needs no token. It says 503 within 5 seconds if the disk fails or hangs, and 200 within 5 seconds of its recovery, even if nobody calls. It also says 503 within 10 seconds if the rounds stop, for any reason. A failed probe, a drain or a pause doesn't make it unhealthy.
 
 ## When the gateway is down
 

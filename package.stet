@@ -9,6 +9,7 @@ limits src/main.stet
   nobody may use saved_state.Tx.skip_proof
   only src/rounds may use src/room.Room.tick
   only src/rounds may use src/room.Room.admit
+  only src/rounds may use src/health.Health.record_progress
   only src/tickets may use src/gateway.Silence.reset
   only src/operator may use src/room.Room.set_limit
   only src/operator may use src/room.Room.set_draining

@@ -94,6 +94,13 @@ test "health follows the disk within 5 seconds, whatever the room is doing, and 
   })
 }
 
+test "the worker stays healthy while its rounds have nothing to do" {
+  with_short_timings(() => {
+    arrange(each(Situation.all))
+    expect consistently(30s, () => healthz() == 200)
+  })
+}
+
 // A nearly full disk can do this, by taking small writes and refusing larger ones.
 test "the worker is unhealthy while calls can't be saved, even if its own changes can" {
   with_short_timings(() => {

@@ -10,6 +10,7 @@ import server/rules { no_caller }
 import server/saved_state
 import ./gateway { Silence, Stopwatch }
 import ./gauge { Service }
+import ./health { Health, Verdict }
 import ./panels { warm_up }
 import ./policy { Policy }
 import ./portal { Gauges, Panel }
@@ -39,7 +40,7 @@ with Env = FakeEnv { vars: Map.of_pairs([("TOKENS", "gateway:{token}")]) }
 with Fs, Disk, FileInfo, FileControl = FakeDisk.new()
 with saved_state.Store = database.open_in("data")
 with Gauges = Panel(services)
-with Silence = Stopwatch()
+with Silence = Stopwatch(), Health = Verdict()
 
 type Name = ann | bo | cy | di
 type Few = Int where 0 <= it <= 4

@@ -4,6 +4,7 @@ import tasks
 import server/http
 import server/rules
 import ./gateway { Silence }
+import ./health { Health }
 import ./portal { Gauges }
 import ./room { Timing, database }
 import ./units { Headcount }
@@ -27,6 +28,7 @@ pub fn run_round(timing: Timing, batch: BatchSize = batch_size) {
   loop {
     expired = database.change(rules.no_caller(), (room, _) => room.expire(batch, timing))
     if expired < batch { break }
+    Health.record_progress()  // A round that has a whole crowd to deal with hasn't stopped.
   }
 
   // This comes last, so that nobody who has fallen silent is still counted as present.
@@ -35,4 +37,6 @@ pub fn run_round(timing: Timing, batch: BatchSize = batch_size) {
   database.change(rules.no_caller(), (room, _) => {
     room.admit(batch, portal.current_pace(room, gauges), silence, timing)
   })
+
+  Health.record_progress()
 }
