@@ -64,9 +64,15 @@ It's read at startup, and config.json is an example.
 | `timing.stall_seconds` | 3,600 | How long after its last step call a check-in or repeated join still renews a begun session. A later one answers `admitted` but moves no deadline, so the session runs out, even within a grace period. With `back_in_seconds`, it can still hold the session until `idle_seconds` after this time is up. Sessions saved before this setting existed count from the upgrade |
 | `timing.quiet_seconds` | off | How long a session can go with no call and keep its reserved capacity. It has to be at least twice `check_in_seconds` |
 | `step_samples` | off | How many of the latest finishers set the step times, from 1 to 1,000 |
-| `max_tickets` | 200,000 | How many places and sessions there may be. The line is also full while half of the memory limit (`STET_MEMORY`, or else the container's or the machine's) is in use |
+| `max_tickets` | 200,000 | How many places and sessions there may be. The line can also be full for lack of memory (below) |
 
-On four cores it answered 15,000 to 25,000 calls a second, and held a million short tickets in 160 MB. The longest take 1.5 KB each. If you raise `max_tickets`, raise `check_in_seconds` in proportion.
+On four cores it answered 15,000 to 25,000 calls a second. If you raise `max_tickets`, raise `check_in_seconds` in proportion.
+
+## Memory
+
+The memory limit is `STET_MEMORY`, or else the container's or the machine's. **It has to be at least 64M,** or the worker refuses to start. A million short tickets took 160 MB, and the longest take 1.5 KB each.
+
+The line is full while half of the limit is in use, or while 60% would be if everyone who is away came back. The rest is kept for those who are already in.
 
 ## How it sets the pace
 
@@ -116,7 +122,7 @@ The proofs take the store and its indexes on trust, and cover only calls that ca
 
 - The clock gains a second unless the room is empty or paused. Given how long the gateway has been silent, the room is paused just when "When the gateway is down" says, and then nobody is admitted.
 - Someone who misses their deadline while waiting is marked away, with the whole grace period to come. Anyone else who misses theirs is removed. This is done in batches, and a batch that isn't full leaves nobody overdue.
-- If anyone is admitted, every service's forecast, with the new sessions in it, is within its limit. Someone who is present is left waiting only during a drain or a pause, once the round has admitted a full batch, or if one more would break a service's limit or the operator's.
+- If anyone is admitted, every service's forecast, with the new sessions in it, is within its limit. Someone who is present is left waiting only during a drain or a pause, once a full batch has been admitted, or if one more would break a service's limit or the operator's.
 - Nobody is admitted while a service is over its limit. An empty portal whose services all answer has room for someone.
 - A service's forecast is the smallest capacity that holds those who are there and keeps up with each earlier step, but never more than everyone who is there or could still arrive.
 - A service's load is counted from just the sessions that aren't quiet. With `quiet_seconds` set, the count itself is only tested, and the forecasts depend on it.
@@ -128,7 +134,7 @@ The proofs take the store and its indexes on trust, and cover only calls that ca
 
 **Only tested:**
 
-- The round as a whole: that it comes once a second, stands still during downtime, deals with every missed deadline before it admits, and uses the latest limits and times in use. So it's only tested that "marked present" means recently heard from, in real time.
+- The round as a whole: that it comes once a second, stands still during downtime, deals with every missed deadline before it admits, admits batch after batch up to 1,000 people, and uses the latest limits and times in use. So it's only tested that "marked present" means recently heard from, in real time.
 - Which calls end the gateway's silence, and that the round and `/status` are told its true length.
 - That the forecast resembles what a crowd really does. It assumes a steady flow at the times in use, and is tried on simulated opening days, including some with no-shows or a wrong `step_seconds`.
 - That the finishers in the mean are the latest ones, and that `DELETE /measurements` forgets them all.
@@ -137,6 +143,7 @@ The proofs take the store and its indexes on trust, and cover only calls that ca
 - That sessions in older data get the whole of `stall_seconds` and `quiet_seconds`, and aren't measured if they had begun.
 - That newcomers leave enough memory for everyone else to reconnect, unless a restart lowers the memory limit, and that a session's calls are taken even when memory is full.
 - The probes, how far each one moves a limit or a ceiling, and that the users who are counted for it are those on its step who aren't quiet.
+- That the line keeps moving when it's full under the smallest memory limit.
 - `/healthz`, sign-in, and that places, sessions, holds, measurements, the operator's limit and a drain survive a crash.
 
 The tests include a plain model that's compared with the real store and rounds, thousands of applicants dropped at once, and the whole worker under disk and network faults and short of memory.

@@ -11,6 +11,7 @@ import server/http
 import server/saved_state
 import ./gateway { Silence, Stopwatch }
 import ./health { Health, Verdict }
+import ./memory
 import ./operator
 import ./policy { Policy }
 import ./portal { Gauges, Panel }
@@ -89,6 +90,7 @@ fn main() {
   }
 
   http_config.validate(host)
+  memory.check_minimum()
   with saved_state.Store = database.open(store_options),
       settings.Given = settings.give(configured),
       Gauges = Panel(configured.services),

@@ -44,7 +44,7 @@ with Silence = Stopwatch(), Health = Verdict()
 
 type Name = ann | bo | cy | di
 type Few = Int where 0 <= it <= 4
-type SmallBatch = Int where 1 <= it <= 3
+type FewAdmissions = Int where 1 <= it <= 3
 type FewSamples = Int where 1 <= it <= 3
 type QuietSeconds = Int where 2 <= it <= 4
 type ShortAbsence = Int where 1 <= it <= 10
@@ -174,7 +174,7 @@ fn Model.leave(edit self, name: Str) {
   if @step_samples is not none and leaver.steps_called.size == 3 { @finishers.push(leaver) }
 }
 
-fn Model.pass_second(edit self, batch: SmallBatch) {
+fn Model.pass_second(edit self, max_admissions: FewAdmissions) {
   @no_calls_for += 1
   if @no_calls_for > 1 and @people.count(it => not it.is_admitted) >= 20 { return }
 
@@ -188,7 +188,7 @@ fn Model.pass_second(edit self, batch: SmallBatch) {
 
   @people.retain(person => person.seconds_left() >= 0)
 
-  for _ in 0..batch {
+  for _ in 0..max_admissions {
     if not @has_space() { break }
     edit next = @people.first_where(it => it.is_present_in_line()) else break
     next.is_admitted = true
@@ -240,7 +240,7 @@ fn check_in_both(edit model: Model, name: Str, back_in_seconds: BackInSeconds? =
 
 fn compare(
   events: [Event],
-  batch: SmallBatch,
+  max_admissions: FewAdmissions,
   quiet_seconds: QuietSeconds? = none,
   step_samples: FewSamples? = none,
 ) {
@@ -269,11 +269,11 @@ fn compare(
         // Calls come halfway between rounds.
         _ = tasks.sleep(500ms)
         with settings.Given = settings.give(Policy { services, step_samples }) {
-          run_round(timing, batch)
+          run_round(timing, batch: max_admissions.ceil_div(2), max_admissions)
         }
 
         _ = tasks.sleep(500ms)
-        model.pass_second(batch)
+        model.pass_second(max_admissions)
       }
       :limit(limit) => {
         database.change(no_caller(), (room, _) => room.set_limit(limit))
@@ -299,16 +299,16 @@ fn compare(
   for name in Name.all { check_in_both(edit model, name.name) }
 }
 
-test "the room agrees with a plain list" (events: List<Event>, batch: SmallBatch) {
-  compare(events, batch)
+test "the room agrees with a plain list" (events: List<Event>, max_admissions: FewAdmissions) {
+  compare(events, max_admissions)
 }
 
 test "the room agrees with a plain list when sessions can go quiet" (
   events: List<Event>,
-  batch: SmallBatch,
+  max_admissions: FewAdmissions,
   quiet_seconds: QuietSeconds,
 ) {
-  compare([Event.everyone_joins, :pass_seconds(1)] + events, batch, quiet_seconds)
+  compare([Event.everyone_joins, :pass_seconds(1)] + events, max_admissions, quiet_seconds)
 }
 
 // An admission or a call for a step, and whatever happens before the next.
@@ -334,7 +334,7 @@ test "the room agrees with a plain list when finishers are measured" (
     events.push(:leave(name))
   }
 
-  compare(events, batch: 3, quiet_seconds, step_samples)
+  compare(events, max_admissions: 3, quiet_seconds, step_samples)
 }
 
 // Ann's later check-ins renew nothing, and the others are always ready to take her seat.
@@ -353,7 +353,7 @@ test "a session goes quiet on the model's second, and any call wakes it" {
     if second == wakes_at { events.push(call) }
   }
 
-  compare(events, batch: 2, quiet_seconds: 2)
+  compare(events, max_admissions: 2, quiet_seconds: 2)
 }
 
 test "someone who returns early in their grace period is present only for the usual time" {
@@ -370,7 +370,7 @@ test "someone who returns early in their grace period is present only for the us
       :pass_seconds(1),
       :pass_seconds(2),
     ],
-    batch: 1,
+    max_admissions: 1,
   )
 }
 
@@ -378,7 +378,7 @@ test "the room pauses when the model does, with any line of around 20" {
   var events: List<Event> = [:limit(each(0..=2)), :crowd_joins, :join(:ann)]
   events.push(each(Event.leave(:ann), :join(:bo), :everyone_joins))
   for _ in 0..9 { events.append([:pass_seconds(4), :check_in(:ann)]) }
-  compare(events, batch: each(1, 2))
+  compare(events, max_admissions: each(1, 2))
 }
 
 // Generated events seldom hit an exact second, so this tries them all.
@@ -388,7 +388,7 @@ test "every deadline falls on the model's second, whenever they were last heard 
   events.grow_by(each(0..=8), :pass_seconds(1))
   events.push(each(Event.check_in(:ann), :reach(:ann, :form), :limit(none)))
   events.grow_by(9, :pass_seconds(1))
-  compare(events, batch: 1)
+  compare(events, max_admissions: 1)
 }
 
 // Ann may be waiting, away, admitted or applying when she asks. Bo is ready to take her seat.
@@ -403,5 +403,5 @@ test "a hold ends on the model's second, whenever it's asked for" {
     if second == asks_at { events.push(:back_in(:ann, [1, 3, 7, 10][each(0..4)])) }
   }
 
-  compare(events, batch: 1, quiet_seconds: 2)
+  compare(events, max_admissions: 1, quiet_seconds: 2)
 }

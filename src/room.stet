@@ -69,18 +69,20 @@ pub data Applicant {
 // The timing may have been shortened by a restart, which takes back no time that was promised.
 fn Applicant.hold_until(edit self, deadline: Int) { @deadline = max(@deadline, deadline) }
 
+const entry_overhead = 16
+
 data ApplicantIndexes {
   line: store.Index<Int>,  // the numbers of those who are waiting and present
   deadline: store.Index<Int>,
-  stage: store.Index<Text>,
+  stage: store.Index<Text>,  // Its amounts are about the bytes that one entry in an index takes.
   heard: store.Index<(Text, Int)>,  // each session's stage, and when it was last heard from
 }
 
 ApplicantIndexes is store.Indexes<Text, Applicant> {
-  fn add_keys(edit self, _ticket: Text, applicant: Applicant) {
+  fn add_keys(edit self, ticket: Text, applicant: Applicant) {
     if applicant.stage is :waiting { @line.add(applicant.number) }
     @deadline.add(applicant.deadline)
-    @stage.add(stage_key(applicant.stage))
+    @stage.add_amount(stage_key(applicant.stage), ticket.size + entry_overhead)
     if applicant.stage.has_session() {
       @heard.add((stage_key(applicant.stage), applicant.heard_at))
     }
@@ -152,6 +154,23 @@ pub fn Room.session_count(self) -> Int {
     + @count(:applying(:identity))
     + @count(:applying(:form))
     + @count(:applying(:upload))
+}
+
+// Returns by how much the applicants' memory would grow if all who are away came back. A row and
+// each of its index entries hold a copy of the ticket, which makes three for them and four for
+// others.
+pub fn Room.percent_added_by_returns(self) -> Int {
+  away = @bytes_per_copy(:away)
+  if away == 0 { return 0 }
+
+  others = @bytes_per_copy(:waiting)
+    + @bytes_per_copy(:admitted)
+    + Step.all.sum(step => @bytes_per_copy(:applying(step)))
+  100 * away / (3 * away + 4 * others)
+}
+
+fn Room.bytes_per_copy(self, stage: Stage) -> Int {
+  @applicants.sum_by(it => it.stage, stage_key(stage))
 }
 
 // The sessions at a stage that aren't quiet. Nobody is ever marked as quiet, so going quiet can't

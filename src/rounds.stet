@@ -5,6 +5,7 @@ import server/http
 import server/rules
 import ./gateway { Silence }
 import ./health { Health }
+import ./memory
 import ./portal { Gauges }
 import ./room { Timing, database }
 import ./units { Headcount }
@@ -12,18 +13,25 @@ import ./units { Headcount }
 type BatchSize = Headcount where it >= 1
 
 // Check-ins wait for each change, so one change edits no more applicants than this.
-const batch_size = 1000
+const max_batch = 1000
+
+const admissions_per_round = 1000
 
 pub fn run(timing: Timing) {
+  batch = BatchSize(min(max_batch, memory.rows_per_change() else max_batch))
   while tasks.sleep(1s) is :woke and not http.is_stopping() {
-    http.finish_before_shutdown(() => run_round(timing)) catch e {
+    http.finish_before_shutdown(() => run_round(timing, batch)) catch e {
       logging.error("a round couldn't be saved", [("problem", "{e}")])
     }
   }
 }
 
-pub fn run_round(timing: Timing, batch: BatchSize = batch_size) {
-  var silence = Silence.elapsed()
+pub fn run_round(
+  timing: Timing,
+  batch: BatchSize = max_batch,
+  max_admissions: Headcount = admissions_per_round,
+) {
+  silence = Silence.elapsed()
   database.change(rules.no_caller(), (room, _) => room.tick(silence, timing))
   loop {
     expired = database.change(rules.no_caller(), (room, _) => room.expire(batch, timing))
@@ -32,11 +40,21 @@ pub fn run_round(timing: Timing, batch: BatchSize = batch_size) {
   }
 
   // This comes last, so that nobody who has fallen silent is still counted as present.
-  gauges = Gauges.all()
-  silence = Silence.elapsed()  // A pause may have begun while those changes were being saved.
-  database.change(rules.no_caller(), (room, _) => {
-    room.admit(batch, portal.current_pace(room, gauges), silence, timing)
-  })
+  for admitted in 0..max_admissions by batch {
+    if admit_some(min(batch, max_admissions - admitted), timing) < batch { break }
+    Health.record_progress()
+  }
 
   Health.record_progress()
+}
+
+// Returns how many it admitted.
+fn admit_some(batch: Headcount, timing: Timing) -> Int {
+  gauges = Gauges.all()
+  silence = Silence.elapsed()  // A pause may have begun while earlier changes were being saved.
+  database.change(rules.no_caller(), (room, _) => {
+    before = room.count(:admitted)
+    room.admit(batch, portal.current_pace(room, gauges), silence, timing)
+    room.count(:admitted) - before
+  })
 }

@@ -32,10 +32,10 @@ fn check_in(number: Int) -> Applicant? {
 }
 
 // The gateway is up throughout, so only the applicants are silent.
-fn pass_seconds(seconds: Size) {
+fn pass_seconds(seconds: Size, batch: BatchSize = max_batch) {
   for _ in 0..seconds {
     Silence.reset()
-    run_round(timing)
+    run_round(timing, batch)
   }
 }
 
@@ -72,7 +72,7 @@ test "thousands who reconnect in their last second are admitted in order, 1,000 
   for number in reverse 1..=2500 { expect check_in(number)?.number == number }
 
   warm_up(services)
-  pass_seconds(1)
+  pass_seconds(1, batch: each(128, 1000))
   for number in 1..=2500 {
     expect check_in(number)?.stage.has_session() == (number <= 1000)
   }

@@ -1,13 +1,13 @@
 // The routes that the portal's gateway calls for each applicant.
 import error
 import json { Json }
-import runtime
 import server/http { Request, Response, SignedIn }
 import server/saved_state { Edit }
 import server/verbs { Verbs }
 import ./gateway { Silence }
 import ./gauge { Gauge }
 import ./health { Health }
+import ./memory
 import ./policy { Policy }
 import ./portal { Gauges }
 import ./room { Applicant, BackInSeconds, Room, Ticket, Timing, database }
@@ -29,7 +29,7 @@ inline fn write(
   change: Edit<Room, Response>,
 ) -> Response {
   Silence.reset()
-  is_memory_short = is_memory_half_full()
+  is_memory_short = memory.usage().is_short()
   database.write(request, caller, (room, tx) => {
     // Timing a session's calls adds a few bytes to its row, for which the store might refuse them.
     if is_memory_short and room.has_session(ticket) { tx.allow_when_full() }
@@ -76,18 +76,12 @@ fn standing(room: Room, applicant: Applicant, gauges: PerStep<Gauge>, timing: Ti
   })
 }
 
-// The store refuses reconnections once memory is three quarters full. Someone who returns from
-// being away takes up to a third more than they did, so newcomers have to stop well before that.
-fn is_memory_half_full() -> Bool {
-  limit = runtime.read(:memory_limit) else return false
-  runtime.read(:memory_long_lived) is some(used) and used > limit / 2
-}
-
 fn join(caller: SignedIn<Text>, request: Request, ticket: Ticket) -> Response {
   Policy { timing, max_tickets, .. } = policy.current()
-  ticket_limit = if is_memory_half_full() { 0 } else { max_tickets }
+  usage = memory.usage()
   gauges = Gauges.all()
   write(request, caller, ticket, (room, _) => {
+    ticket_limit = if usage.has_room_for_newcomer(room) { max_tickets } else { 0 }
     applicant = room.join(ticket, timing, ticket_limit) catch refusal {
       fail error.conflict(code: "{refusal}")
     }

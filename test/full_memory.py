@@ -8,7 +8,7 @@ from harness import call_for_each, join_until_admitted, join_until_refused, star
 from harness import start_worker, wait_until_all_are_away
 
 
-def start_small_worker(service_url, check_in_seconds, memory="48M", data="data"):
+def start_small_worker(service_url, check_in_seconds, memory="64M", data="data"):
     service = {"capacity": 10, "step_seconds": 60, "target_ms": 10_000}
     services = {name: service for name in ["identity", "form", "upload"]}
     timing = {"check_in_seconds": check_in_seconds, "grace_seconds": 3600, "idle_seconds": 7200}
@@ -59,7 +59,7 @@ def everyone_can_reconnect(service_url):
 
 
 def sessions_go_on_after_a_restart_with_too_little_memory(service_url):
-    worker = start_small_worker(service_url, check_in_seconds=1, data="squeezed")
+    worker = start_small_worker(service_url, check_in_seconds=1, memory="84M", data="squeezed")
     try:
         applicants = ["ann", "bob", "cy"]
         join_until_admitted(applicants)
@@ -70,7 +70,7 @@ def sessions_go_on_after_a_restart_with_too_little_memory(service_url):
 
         worker.kill()
         worker.wait()
-        worker = start_small_worker(service_url, 300, memory="36M", data="squeezed")
+        worker = start_small_worker(service_url, 300, memory="64M", data="squeezed")
         for step in ["identity", "form", "upload"]:
             reconnect_until_refused(line)
             call_for_each(applicants, "POST", f"/steps/{step}", status=204)
