@@ -15,6 +15,7 @@
 12. Unless I leave, my session is held for as long as a reply's `expires_in_seconds` says. The one exception is that a first step starts a new deadline.
 13. Trouble on a service that's under a quarter full never lowers its ceiling.
 14. If the rounds have stopped, the worker doesn't say that it's healthy.
+15. Lack of memory never costs me a place or session that I already hold.
 
 ## Other rules that a user would notice
 - A drain stops admissions as well as joins, so the "current applicants" who finish are those already admitted. Those waiting keep their places while they check in, in case the line reopens.
@@ -41,7 +42,9 @@
 - `ahead` counts only those who are present, so it can grow when someone reconnects.
 - An estimate assumes that every probe from now on is good, so it errs on the short side while a service stays slow. It's null during a drain, a service's outage or a limit of 0.
 - A service that's slow even when idle still gets one applicant at a time.
-- A restart with too little memory for the saved line can make the worker refuse reconnections to the line. It still takes a session's calls.
+- The memory limit that the line was filled under is the one under which its latest newcomer joined, or a smaller one that the worker has accepted since.
+- Data from before that limit was saved starts if it would take at most 66% of the limit with everyone back, which is what those versions could fill.
+- Once memory is three quarters full, nobody is admitted or gets back from being away. A session's calls are taken for a little longer.
 - At most 1,000 people are admitted in a second.
 - The operator's limit and a drain survive a restart. What the probes have learned doesn't: each limit starts again at half its capacity.
 - The worker saves a heartbeat once a second, even when the room is empty. `/healthz` says 503 if none has been saved for 4 seconds, and for 3 seconds after a heartbeat or a call for a ticket couldn't be saved, even for lack of memory.

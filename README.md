@@ -74,6 +74,10 @@ The memory limit is `STET_MEMORY`, or else the container's or the machine's. **I
 
 The line is full while half of the limit is in use, or while 60% would be if everyone who is away came back. The rest is kept for those who are already in.
 
+**After a restart with less memory,** the worker refuses to start if the saved line would pass that 60%. It exits with 2, says that more memory is needed, and loses nothing. It never refuses the limit that the line was filled under for this reason.
+
+If memory runs out even so, calls get 507. The rounds then stand still until none has for two check-ins, so nobody who keeps retrying loses a place or a session, and `/healthz` says 503.
+
 ## How it sets the pace
 
 - **Each service has a limit** (src/gauge.stet). A slow or failed probe cuts it by a quarter, and a good one adds 5% of the capacity. Six bad probes in a row also lower its ceiling toward the load at which the trouble began, and that recovers over an hour or two of use. They do so only if that load, which is the sessions that are on its step and aren't quiet, was at least a quarter of the ceiling. While a service's last probe has failed, nobody is admitted.
@@ -141,7 +145,8 @@ The proofs take the store and its indexes on trust, and cover only calls that ca
 - That the routes pass on the right ticket, step, `back_in_seconds` and settings, and that the operator's routes set the limit or drain that was asked for.
 - The replies, including `ahead`, `expires_in_seconds` and the estimates.
 - That sessions in older data get the whole of `stall_seconds` and `quiet_seconds`, and aren't measured if they had begun.
-- That newcomers leave enough memory for everyone else to reconnect, unless a restart lowers the memory limit, and that a session's calls are taken even when memory is full.
+- That there's enough memory for everyone to reconnect, under any limit that the worker accepts, and that nobody's time runs out while their calls are refused for lack of it.
+- That the limit which the line was filled under is saved. Given that, it's proved that the check of the saved line passes that limit and any larger one.
 - The probes, how far each one moves a limit or a ceiling, and that the users who are counted for it are those on its step who aren't quiet.
 - That the line keeps moving when it's full under the smallest memory limit.
 - `/healthz`, sign-in, and that places, sessions, holds, measurements, the operator's limit and a drain survive a crash.

@@ -11,7 +11,7 @@ import server/http
 import server/saved_state
 import ./gateway { Silence, Stopwatch }
 import ./health { Health, Verdict }
-import ./memory
+import ./memory { LatestRefusal, Refusals }
 import ./operator
 import ./policy { Policy }
 import ./portal { Gauges, Panel }
@@ -95,7 +95,9 @@ fn main() {
       settings.Given = settings.give(configured),
       Gauges = Panel(configured.services),
       Silence = Stopwatch(),
+      Refusals = LatestRefusal(),
       Health = Verdict() {
+    memory.check_saved_line()
     cores.each(config.core_count(port), _ => serve(host, port, callers, urls))
   }
 }

@@ -29,7 +29,7 @@ pub data Timing is Json {
     "quiet_seconds must cover two check-ins"
 
 // One late check-in doesn't make anyone absent.
-fn Timing.presence_seconds(self) -> Int { 2 * @check_in_seconds }
+pub fn Timing.presence_seconds(self) -> Int { 2 * @check_in_seconds }
 
 // How many check-ins renew a session that hasn't begun. They stand for `start_seconds` of being
 // connected. With no such limit, a forgotten tab could hold a session forever without using it.
@@ -118,6 +118,10 @@ pub type Room {
   // This gives the health check something to save, since a change that edits nothing isn't written.
   heartbeats: Int = 0,
 
+  // A memory limit that's known to hold everyone: the one under which the latest newcomer joined,
+  // or a smaller one that has been accepted since.
+  pub readonly memory_limit: Int? = none,
+
   // The operator's controls. They only affect who gets in, and never who stays.
   pub readonly max_sessions: Headcount? = none,
   pub readonly is_draining: Bool = false,
@@ -144,6 +148,8 @@ pub fn Room.count(self, stage: Stage) -> Size {
 
   @applicants.count_by(it => it.stage, stage_key(stage))
 }
+
+pub fn Room.has_ticket(self, ticket: Str) -> Bool { @applicants.has(ticket) }
 
 pub fn Room.has_session(self, ticket: Str) -> Bool {
   @applicants.get(ticket) is some(applicant) and applicant.stage.has_session()
@@ -447,6 +453,7 @@ pub fn Room.leave(edit self, ticket: Str, timing: Timing, step_samples: SampleCo
 
 pub fn Room.set_limit(edit self, max_sessions: Headcount?) { @max_sessions = max_sessions }
 pub fn Room.set_draining(edit self, is_draining: Bool) { @is_draining = is_draining }
+pub fn Room.set_memory_limit(edit self, bytes: Int?) { @memory_limit = bytes }
 pub fn Room.count_heartbeat(edit self) { @heartbeats += 1 }
 
 // A shorter line that falls silent may just have left.

@@ -7,7 +7,7 @@ import server/verbs { Verbs }
 import ./gateway { Silence }
 import ./gauge { Gauge }
 import ./health { Health }
-import ./memory
+import ./memory { Refusals }
 import ./policy { Policy }
 import ./portal { Gauges }
 import ./room { Applicant, BackInSeconds, Room, Ticket, Timing, database }
@@ -36,6 +36,7 @@ inline fn write(
     change(edit room, edit tx)
   }) catch e {
     if e.status >= 500 { Health.record_failure() }
+    if e.status == 507 and memory.usage().is_nearly_full() { Refusals.record() }
     fail e
   }
 }
@@ -81,11 +82,13 @@ fn join(caller: SignedIn<Text>, request: Request, ticket: Ticket) -> Response {
   usage = memory.usage()
   gauges = Gauges.all()
   write(request, caller, ticket, (room, _) => {
+    is_newcomer = not room.has_ticket(ticket)
     ticket_limit = if usage.has_room_for_newcomer(room) { max_tickets } else { 0 }
     applicant = room.join(ticket, timing, ticket_limit) catch refusal {
       fail error.conflict(code: "{refusal}")
     }
 
+    if is_newcomer { room.set_memory_limit(usage.limit) }
     http.json_of(200, standing(room, applicant, gauges, timing))
   })
 }
