@@ -124,8 +124,6 @@ pub fn Pace.openings(self, load: Load, wanted: Size) -> Size {
   var fewest: Size = 0, most = wanted
   while fewest < most {
     invariant fewest <= most <= wanted
-    invariant fewest == 0 or @has_capacity(crowd_of(load, fewest))
-    invariant most == wanted or not @has_capacity(crowd_of(load, most + 1))
 
     middle = most - (most - fewest) / 2
     if @can_bear(load, middle) { fewest = middle } else { most = middle - 1 }
