@@ -42,7 +42,7 @@
 - `ahead` counts only those who are present, so it can grow when someone reconnects.
 - An estimate assumes that every probe from now on is good, so it errs on the short side while a service stays slow. It's null during a drain, a service's outage or a limit of 0.
 - A service that's slow even when idle still gets one applicant at a time.
-- The memory limit that the line was filled under is the one under which its latest newcomer joined, or a smaller one that the worker has accepted since.
+- The memory limit that the line was filled under is the one under which its latest newcomer joined, or a smaller one that the worker has accepted since. So going back from a raised limit can be refused once anyone has joined under it.
 - Data from before that limit was saved starts if it would take at most 66% of the limit with everyone back, which is what those versions could fill.
 - Once memory is three quarters full, nobody is admitted or gets back from being away. A session's calls are taken for a little longer.
 - At most 1,000 people are admitted in a second.

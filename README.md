@@ -78,6 +78,8 @@ The line is full while half of the limit is in use, or while 60% would be if eve
 
 If memory runs out even so, calls get 507. The rounds then stand still until none has for two check-ins, so nobody who keeps retrying loses a place or a session, and `/healthz` says 503.
 
+A small limit also lowers how many calls the worker takes at once. Under 64M with a full line, 150 at once were too many, and most got 503. That's an overload, which doesn't stop the clock.
+
 ## How it sets the pace
 
 - **Each service has a limit** (src/gauge.stet). A slow or failed probe cuts it by a quarter, and a good one adds 5% of the capacity. Six bad probes in a row also lower its ceiling toward the load at which the trouble began, and that recovers over an hour or two of use. They do so only if that load, which is the sessions that are on its step and aren't quiet, was at least a quarter of the ceiling. While a service's last probe has failed, nobody is admitted.
@@ -146,9 +148,9 @@ The proofs take the store and its indexes on trust, and cover only calls that ca
 - The replies, including `ahead`, `expires_in_seconds` and the estimates.
 - That sessions in older data get the whole of `stall_seconds` and `quiet_seconds`, and aren't measured if they had begun.
 - That there's enough memory for everyone to reconnect, under any limit that the worker accepts, and that nobody's time runs out while their calls are refused for lack of it.
-- That the limit which the line was filled under is saved. Given that, it's proved that the check of the saved line passes that limit and any larger one.
+- That a restart accepts the limit which the line was filled under. It's proved that the check passes the limit that was saved and any larger one, but not that the right one is saved.
 - The probes, how far each one moves a limit or a ceiling, and that the users who are counted for it are those on its step who aren't quiet.
 - That the line keeps moving when it's full under the smallest memory limit.
 - `/healthz`, sign-in, and that places, sessions, holds, measurements, the operator's limit and a drain survive a crash.
 
-The tests include a plain model that's compared with the real store and rounds, thousands of applicants dropped at once, and the whole worker under disk and network faults and short of memory.
+The tests include a plain model that's compared with the real store and rounds, thousands of applicants dropped at once, and the whole worker under disk and network faults and short of memory. The scripts in slow/ take minutes, so run them by hand after a change to what's saved or indexed.
