@@ -1,6 +1,7 @@
 #!/usr/bin/env python3
 """Has thousands go quiet, wake together and finish, with the largest step_samples."""
 import json
+import math
 import time
 
 from harness import OPERATOR, Client, call_for_each, join_until_admitted, start_portal, start_worker
@@ -35,7 +36,10 @@ def main():
     worker = start_worker(service_url)
     try:
         tickets = range(CROWD)
+        began = time.monotonic()
         join_until_admitted(tickets)
+        joining_took = time.monotonic() - began
+        wait_until_all_are_quiet()
         for step in STEPS:
             call_for_each(tickets, "POST", f"/steps/{step}", status=204)
             wait_until_all_are_quiet()
@@ -45,7 +49,11 @@ def main():
         worker.kill()
         worker.wait()
         worker = start_worker(service_url)
-        assert status()["measured"] == 1000 and per_service("step_seconds") == [2, 2, 2]
+        identity, form, upload = per_service("step_seconds")
+        assert status()["measured"] == 1000 and form == upload == 2
+
+        # Identity also has the silence before the first step, and any check-ins before that.
+        assert 4 <= identity <= 4 + math.ceil(joining_took), identity
 
         Client(OPERATOR).call("DELETE", "/measurements", status=204)
         assert status()["measured"] == 0 and per_service("step_seconds") == [60, 60, 60]
