@@ -1,5 +1,6 @@
 #!/usr/bin/env python3
-"""Kills the worker, and starts it again with less memory."""
+"""Kills the worker, and starts it again with less memory. LIMITS can set how much."""
+import os
 import time
 
 from harness import OPERATOR, STEPS, Client, call_for_each, join_until_admitted
@@ -7,6 +8,7 @@ from harness import join_until_refused, set_limit, start_portal, start_worker, s
 from harness import try_to_start_worker, wait_until_all_are_away, write_roomy_config
 
 APPLICANTS = ["ann", "bob", "cy"]
+FILLED_UNDER, *SMALLER_LIMITS = os.environ.get("LIMITS", "96M 64M").split()
 
 
 def numbers_in(replies):
@@ -24,7 +26,7 @@ def serve_everyone(worker, numbers):
 
 def a_full_line_is_served_or_refused(service_url):
     write_roomy_config(check_in_seconds=1)
-    worker = start_worker(service_url, STET_MEMORY="128M")
+    worker = start_worker(service_url, STET_MEMORY=FILLED_UNDER)
     try:
         set_limit(3)
         join_until_admitted(APPLICANTS)
@@ -37,11 +39,11 @@ def a_full_line_is_served_or_refused(service_url):
         stop(worker)
 
     write_roomy_config(check_in_seconds=300)
-    for memory in ["76M", "88M"]:
+    for memory in SMALLER_LIMITS:
         if worker := try_to_start_worker(service_url, STET_MEMORY=memory):
             serve_everyone(worker, numbers)
 
-    serve_everyone(start_worker(service_url, STET_MEMORY="128M"), numbers)
+    serve_everyone(start_worker(service_url, STET_MEMORY=FILLED_UNDER), numbers)
 
 
 def a_short_line_fits_in_the_smallest_limit(service_url):
