@@ -1,7 +1,8 @@
 // Scenes about the estimates that people are given while there's room for them.
 import server/scenarios { wait }
 import ./scenes {
-  adaptive_portal, check_in, join, next_second, set_limit, status, with_config, with_full_limits,
+  adaptive_portal, check_in, join, next_second, pass_seconds, reach, set_limit, status, with_config,
+  with_full_limits,
 }
 
 with scenarios
@@ -48,6 +49,24 @@ test "limits that are still climbing delay nobody who'll fit for longer than the
       expect last.int_at("estimate_seconds") <= 50
       wait(Duration.from_seconds(last.int_at("check_in_seconds")))
       last = check_in("last")
+    }
+  })
+}
+
+test "quiet sessions still take up the operator's seats in an estimate" {
+  with_full_limits(adaptive_portal, () => {
+    set_limit(2)
+    for ticket in ["ann", "bob"] { _ = join(ticket) }
+    next_second()
+    for ticket in ["ann", "bob"] { expect reach(ticket, "form") == 204 }
+    for ticket in ["cy", "dee"] { _ = join(ticket) }
+    pass_seconds(7, ["cy", "dee"])
+    expect status().int_at("quiet") == 2 and status().int_at("waiting") == 2
+
+    for (limit, for_cy, for_dee) in [(2, 15, 30), (1, 30, 60)] {
+      set_limit(limit)
+      expect check_in("cy").int_at("estimate_seconds") == for_cy
+      expect check_in("dee").int_at("estimate_seconds") == for_dee
     }
   })
 }

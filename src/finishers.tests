@@ -130,6 +130,19 @@ test "the wait to begin counts as time on identity, but not as a call of it" {
   })
 }
 
+test "the wait to begin outlasts a kill, and the downtime adds nothing to it" {
+  with_config(adaptive_portal, () => {
+    hesitate("ann", 3)
+    kill()
+    wait(20s)
+    start([])
+    pass_seconds(1, ["ann"])
+    go_through("ann", [("identity", 2), ("form", 3), ("upload", 4)])
+    _ = leave("ann")
+    expect times_in_use() == [6, 3, 4]
+  })
+}
+
 test "a silence adds at most quiet_seconds to a step, if that's set" {
   (setting, on_form) = each((`"quiet_seconds": 5,`, 8), ("", 23))
   with_full_limits(adaptive_portal.replace(`"quiet_seconds": 5,`, setting), () => {

@@ -1,12 +1,13 @@
 import json
 import tasks
 import server/scenarios {
-  anonymous, checkpoint, move_clock, power_loss, send_sigterm, set_disk_fault, set_peer, start,
-  wait,
+  Behavior, peer_address, set_peer_behavior, anonymous, checkpoint, move_clock, power_loss,
+  send_sigterm, set_disk_fault, set_peer, start, wait,
 }
 import ./scenes {
-  admitted_among, check_in, gateway, join, leave, olga, open_portal, reach, restart_with_setting,
-  status, stay, with_portal_down, with_worker,
+  adaptive_portal, before_starting, gateway_token, operator_token, pass_seconds,
+  restart_with_config, set_limit, with_config, admitted_among, check_in, gateway, join, leave, olga,
+  open_portal, reach, restart_with_setting, status, stay, with_portal_down, with_worker,
 }
 
 with scenarios
@@ -460,5 +461,80 @@ test "a repeated call can't vouch for a session that has since ended" {
     expect retrier.post("/tickets/Ann/steps/form", "").status() == 204
     _ = leave("Ann")
     expect retrier.post("/tickets/Ann/steps/form", "").status() == 409
+  })
+}
+
+test "a token that's in both lists is an operator's" {
+  before_starting(adaptive_portal, scene: () => {
+    start(["GATEWAY_TOKENS=gateway:{gateway_token},olga:{operator_token}"])
+    expect olga().get("/status").status() == 200 and olga().put("/tickets/ann", "").status() == 200
+    expect gateway().get("/status").status() == 403
+    expect anonymous().get("/status").status() == 401
+  })
+}
+
+test "a probe that's redirected has failed, even if the other page answers" {
+  before_starting(adaptive_portal, scene: () => {
+    location = peer_address("identity")
+    set_peer_behavior("form", Behavior {
+      response: :status(302),
+      headers: [("location", location)],
+    })
+
+    start([])
+    _ = join("ann")
+    pass_seconds(10, ["ann"])
+    expect status().json_at("services.form.response_ms") == "null"
+    expect status().int_at("services.form.limit") == 0
+
+    ann = check_in("ann")
+    expect ann.text_at("state") == "waiting" and ann.json_at("estimate_seconds") == "null"
+    expect anonymous().get("/healthz").status() == 200
+  })
+}
+
+test "the worker won't start without each service's URL" {
+  variable = each("IDENTITY_URL", "FORM_URL", "UPLOAD_URL")
+  before_starting(adaptive_portal, unset: variable, () => {
+    since = checkpoint()
+    start([])
+    expect since.exit_codes() == [2] and since.was_logged("{variable}: is required")
+  })
+}
+
+test "lowering max_tickets throws nobody out, and turns newcomers away until there's room" {
+  with_config(adaptive_portal, () => {
+    set_limit(0)
+    for ticket in ["ann", "bob", "cy"] { _ = join(ticket) }
+    restart_with_config(
+      adaptive_portal.replace(`"step_samples"`, `"max_tickets": 2, "step_samples"`)
+    )
+    expect ["ann", "bob", "cy"].map(ticket => join(ticket).int_at("number")) == [1, 2, 3]
+    expect join("dee").text_at("error") == "line_full"
+
+    expect olga().put("/drain", "").status() == 204
+    expect join("dee").text_at("error") == "line_closed"
+    expect olga().delete("/drain").status() == 204
+
+    _ = leave("ann")
+    expect join("dee").text_at("error") == "line_full"
+    _ = leave("bob")
+    dee = join("dee")
+    expect dee.int_at("number") == 4 and dee.int_at("ahead") == 1
+  })
+}
+
+test "the operator's limit is a whole number up to 10,000,000" {
+  with_config(adaptive_portal, () => {
+    set_limit(10_000_000)
+    for body in [
+      `{"max_sessions":10000001}`,
+      `{"max_sessions":null}`,
+      `{"max_sessions":1.5}`,
+      `{}`,
+    ] {
+      expect olga().put("/limit", body).status() == 400
+      expect status().int_at("max_sessions") == 10_000_000
+    }
   })
 }

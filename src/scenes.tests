@@ -6,8 +6,8 @@ import server/scenarios {
 }
 import ./main
 
-const gateway_token = "gateway-token-0123456789"
-const operator_token = "operator-token-0123456789"
+pub const gateway_token = "gateway-token-0123456789"
+pub const operator_token = "operator-token-0123456789"
 
 // The upload service is the bottleneck, and bears two applicants.
 const small_portal = `
@@ -54,20 +54,28 @@ pub fn with_full_limits(config: Str, scene: fn()) {
 }
 
 pub fn with_config(config: Str, scene: fn()) {
-  scenarios.run(
-    main.main,
-    settings: [
-      "--config",
-      "config.json",
-      "GATEWAY_TOKENS=gateway:{gateway_token}",
-      "OPERATOR_TOKENS=olga:{operator_token}",
-      "IDENTITY_URL={peer_address("identity")}",
-      "FORM_URL={peer_address("form")}",
-      "UPLOAD_URL={peer_address("upload")}",
-    ],
-    files: [("config.json", config)],
-    scene,
-  )
+  before_starting(config, scene: () => {
+    start([])
+    scene()
+  })
+}
+
+// The scene has to start the worker itself. `unset` names a variable to leave out.
+pub fn before_starting(config: Str, unset: Str? = none, scene: fn()) {
+  variables: List<(Str, Text)> = [
+    ("GATEWAY_TOKENS", "gateway:{gateway_token}"),
+    ("OPERATOR_TOKENS", "olga:{operator_token}"),
+    ("IDENTITY_URL", peer_address("identity")),
+    ("FORM_URL", peer_address("form")),
+    ("UPLOAD_URL", peer_address("upload")),
+  ]
+
+  var settings: List<Text> = ["--config", "config.json"]
+  for (name, value) in variables {
+    if name != unset { settings.push("{name}={value}") }
+  }
+
+  scenarios.run(main.main, autostart: false, settings, files: [("config.json", config)], scene)
 }
 
 pub fn olga() -> TestClient {
