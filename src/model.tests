@@ -14,9 +14,10 @@ import ./health { Health, Verdict }
 import ./panels { warm_up }
 import ./policy { Policy }
 import ./portal { Gauges, Panel }
-import ./room { BackInSeconds, Refusal, Timing, database }
+import ./room { BackInSeconds, Refusal, database }
 import ./rounds { run_round }
 import ./steps { PerStep, Step }
+import ./timings { Timing }
 
 const usual_timing = Timing {
   check_in_seconds: 1,

@@ -2,8 +2,8 @@
 import json { Json }
 import settings
 import ./gauge { Service }
-import ./room { Timing }
 import ./steps { PerStep }
+import ./timings { Timing }
 import ./units { Headcount, SampleCount }
 
 pub data Policy is Json {

@@ -7,7 +7,8 @@ import ./gateway { Silence }
 import ./health { Health }
 import ./memory { Refusals }
 import ./portal { Gauges }
-import ./room { Timing, database }
+import ./room { database }
+import ./timings { Timing }
 import ./units { Headcount }
 
 type BatchSize = Headcount where it >= 1

@@ -3,8 +3,9 @@
 import random
 import ./gauge { Gauge, Service }
 import ./pace { Pace }
-import ./room { Room, Timing }
+import ./room { Room }
 import ./steps { PerStep, Step, per_step }
+import ./timings { Timing }
 import ./units { SampleCount, Seconds }
 
 // Uploads are the bottleneck, at 1,800 applicants an hour.

@@ -1,8 +1,9 @@
 // Draws what an applicant does after beginning, and judges how long the session lasts from their
 // side, and from that of whoever is waiting for it.
 import ./pace { Pace }
-import ./room { BackInSeconds, Room, Timing }
+import ./room { BackInSeconds, Room }
 import ./steps { Step, per_step }
+import ./timings { Timing }
 
 type Few = Int where 1 <= it <= 9
 

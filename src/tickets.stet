@@ -10,8 +10,9 @@ import ./health { Health }
 import ./memory { Refusals }
 import ./policy { Policy }
 import ./portal { Gauges }
-import ./room { Applicant, BackInSeconds, Room, Ticket, Timing, database }
+import ./room { Applicant, BackInSeconds, Room, Ticket, database }
 import ./steps { PerStep, Step }
+import ./timings { Timing }
 
 pub fn add_routes(edit router: http.Router<Text>) {
   router.write("PUT /tickets/:ticket", join)

@@ -1,8 +1,9 @@
 // Draws a portal and a line, and judges the estimates by when the last in line really gets in.
 import ./gauge { Gauge, Service }
 import ./pace { Pace }
-import ./room { Room, Timing }
+import ./room { Room }
 import ./steps { PerStep, Step, per_step }
+import ./timings { Timing }
 import ./units { Seconds }
 
 type Few = Int where 0 <= it <= 8
