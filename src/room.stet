@@ -26,12 +26,8 @@ pub type Room {
   // while the worker is down or the room is paused, when nobody can check in.
   clock: Int = 0,
 
-  // This moves with `clock`, but in data from before steps were timed, it starts at the upgrade. So
-  // do those sessions, whose `last_step_at` is 0, and which thus get the whole of `stall_seconds`.
+  // These are only for room/clock.stet, which says why they're saved.
   step_clock: Int = 0,
-
-  // The same for data from before calls were timed, whose sessions count as heard from at the
-  // upgrade.
   call_clock: Int = 0,
 
   // The latest finishers' seconds on each step, by the number of their finish. There are enough

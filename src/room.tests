@@ -111,21 +111,23 @@ test "someone who falls silent in line isn't removed without a grace period" {
   expect not may_change(Applicant { ..ann_at(:waiting), deadline: 9 }, none)
 }
 
-test "the clock moves only forward, by a second, in a change that touches no applicant" {
-  clock = each(9..=12)
-  expect is_allowed(
-    Room { clock: 10 },
-    Room { clock, step_clock: clock - 10, call_clock: clock - 10 },
-  ) == (clock is 10 | 11)
+// Moves the time without the checks that `tick` makes.
+fn Room.skip(edit self, seconds: Int) {
+  @clock += seconds
+  @step_clock += seconds
+  @call_clock += seconds
+}
 
-  before = Room {}
+test "the clock moves only forward, by a second, in a change that touches no applicant" {
+  seconds = each(-1..=2)
+  before = Room { clock: 10 }
   var after = copy before
-  after.clock = each(0, 1)
-  after.step_clock = after.clock
-  after.call_clock = after.clock
+  after.skip(seconds)
+  expect is_allowed(before, after) == (seconds is 0 | 1)
+
   after.last_number = 1
   after.applicants.put("ann", ann_at(:waiting))
-  expect is_allowed(before, after) == (after.clock == 0)
+  expect is_allowed(before, after) == (seconds == 0)
 }
 
 test "the step clock and the call clock move with the clock" {
@@ -238,7 +240,7 @@ fn Room.see_ann_through(edit self, stage: Stage, seconds: Int) {
   @applicants.put("ann", ann_at(stage))
   for step in Step.all {
     expect @reach_step("ann", step, Timing {})
-    @call_clock += seconds
+    @skip(seconds)
   }
 
   @leave("ann", Timing {}, step_samples: 1)

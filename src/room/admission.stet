@@ -37,7 +37,7 @@ fn Room.start_session(edit self, ticket: Str, applicant: Applicant, timing: Timi
     and now.stage is :admitted
     and now.number == applicant.number
     and now.reminders == 0
-    and now.heard_at == @call_clock
+    and @last_call_time(now) == @clock
     and now.hesitation == 0
     and now.deadline == applicant.deadline + timing.grace_seconds + timing.start_seconds
   claim @applicants.differs_only_at(old @applicants, ticket)
@@ -45,15 +45,8 @@ fn Room.start_session(edit self, ticket: Str, applicant: Applicant, timing: Timi
 
   // They may have just lost their connection, so the session outlasts their grace period.
   deadline = applicant.deadline + timing.grace_seconds + timing.start_seconds
-  session = Applicant {
-    ..applicant,
-    stage: :admitted,
-    deadline,
-    reminders: 0,
-    heard_at: @call_clock,
-    hesitation: 0,
-  }
-
+  var session = Applicant { ..applicant, stage: :admitted, deadline, reminders: 0, hesitation: 0 }
+  @mark_heard(edit session)
   @applicants.put(ticket, session)
 
   // Only this ticket has changed its stage.
@@ -90,7 +83,7 @@ spec fn Room.has_only_admitted_since(self, before: Room, timing: Timing) -> Bool
         and now.stage is :admitted
         and now.number == was.number
         and now.reminders == 0
-        and now.heard_at == @call_clock
+        and @last_call_time(now) == @clock
         and now.hesitation == 0
         and now.deadline == was.deadline + timing.grace_seconds + timing.start_seconds
   }

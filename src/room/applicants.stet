@@ -21,11 +21,15 @@ pub fn Stage.has_session(self) -> Bool { self is :admitted | :applying(_) }
 pub data Applicant {
   number: Int,  // Numbers are given out in order of arrival.
   stage: Stage,
-  deadline: Int,          // The last second on the room's clock for which this stage is held.
-  reminders: Int = 0,     // The check-ins that renewed their session before they began.
-  last_step_at: Int = 0,  // When they last made a step call, on the room's `step_clock`.
-  heard_at: Int = 0,      // A session's admission or its last call, on the room's `call_clock`.
-  hesitation: Int = 0,    // Their seconds from admission to their first step call, so far.
+  deadline: Int,       // The last second on the room's clock for which this stage is held.
+  reminders: Int = 0,  // The check-ins that renewed their session before they began.
+
+  // A session's last step call, and its admission or last call of any kind. They can't be compared
+  // with `clock`, so use them through clock.stet.
+  last_step_at: Int = 0,
+  heard_at: Int = 0,
+
+  hesitation: Int = 0,  // Their seconds from admission to their first step call, so far.
 
   // Their seconds on each step that they were on before their last call. It's none until they
   // begin, and stays so for a session that began before calls were timed.

@@ -16,9 +16,7 @@ spec fn Applicant.is_renewal_of(
 ) -> Bool {
   clock = room.clock
   present_until = clock + 2 * timing.check_in_seconds
-  if was.stage.has_session() and not @has_timed_call_since(was, room.call_clock, timing) {
-    return false
-  }
+  if was.stage.has_session() and not @has_timed_call_since(was, room, timing) { return false }
 
   match was.stage {
     :waiting => @stage is :waiting and @deadline == max(was.deadline, present_until)
@@ -31,7 +29,7 @@ spec fn Applicant.is_renewal_of(
       self == Applicant { ..was, heard_at: @heard_at, hesitation: @hesitation, spent: @spent }
     }
     :applying(_) => {
-      stalls_at = clock + (was.last_step_at + timing.stall_seconds - room.step_clock)
+      stalls_at = room.last_step_time(was) + timing.stall_seconds
       plain = if clock <= stalls_at {
         max(was.deadline, clock + timing.idle_seconds)
       } else {
@@ -52,8 +50,7 @@ spec fn Applicant.is_renewal_of(
 spec fn Room.is_held_too_long(self, ticket: Str, timing: Timing) -> Bool {
   @holder(ticket) is some(applicant)
     and applicant.stage is :applying(_)
-    and (@step_clock - applicant.last_step_at) + (applicant.deadline - @clock)
-      > timing.stall_seconds + timing.idle_seconds
+    and applicant.deadline - @last_step_time(applicant) > timing.stall_seconds + timing.idle_seconds
 }
 
 // Puts a new ticket at the back of the line. For one that's already here, it's just a check-in.
@@ -111,7 +108,7 @@ pub fn Room.check_in(
       applicant.hold_until(@clock + timing.presence_seconds() + timing.grace_seconds)
     }
     :applying(_) => {
-      since_step = @step_clock - applicant.last_step_at
+      since_step = @seconds_since_step(applicant)
       if since_step <= timing.stall_seconds { applicant.hold_until(@clock + timing.idle_seconds) }
       if back_in_seconds is some(asked) {
         // With no such bound, a tab that kept asking could hold a session, and a drain, forever.
@@ -121,7 +118,7 @@ pub fn Room.check_in(
     }
   }
 
-  if applicant.stage.has_session() { applicant.record_call(@call_clock, timing) }
+  if applicant.stage.has_session() { @time_call(edit applicant, timing) }
 
   @applicants.put(ticket, applicant)
   applicant
@@ -165,13 +162,13 @@ pub fn Room.reach_step(edit self, ticket: Str, step: Step, timing: Timing) -> Bo
     (old self).holder(ticket) is some(was)
       and @holder(ticket) is some(now)
       and now.stage == :applying(step)
-      and now.last_step_at == @step_clock
+      and @last_step_time(now) == @clock
       and if was.stage is :admitted {
-        now.heard_at == @call_clock
-          and now.hesitation == was.hesitation_by(@call_clock, timing)
+        @last_call_time(now) == @clock
+          and now.hesitation == was.hesitation_by(self, timing)
           and now.spent is some(PerStep { identity: none, form: none, upload: none })
       } else {
-        now.has_timed_call_since(was, @call_clock, timing)
+        now.has_timed_call_since(was, self, timing)
       }
       and now.deadline == if was.stage is :admitted { renewed } else { max(was.deadline, renewed) }
   } else {
@@ -183,14 +180,14 @@ pub fn Room.reach_step(edit self, ticket: Str, step: Step, timing: Timing) -> Bo
   var applicant = @applicants.get(ticket) else return false
   if not applicant.stage.has_session() { return false }
 
-  applicant.record_call(@call_clock, timing)
+  @time_call(edit applicant, timing)
   if applicant.stage is :admitted {
     applicant.deadline = @clock  // Any time that was left for beginning doesn't carry over.
     applicant.spent = PerStep<Int?> { identity: none, form: none, upload: none }
   }
 
   applicant.stage = :applying(step)
-  applicant.last_step_at = @step_clock
+  @mark_step(edit applicant)
   applicant.hold_until(@clock + timing.idle_seconds)
   @applicants.put(ticket, applicant)
   true
@@ -203,9 +200,9 @@ pub fn Room.leave(edit self, ticket: Str, timing: Timing, step_samples: SampleCo
       and was.has_called_every_step() {
     @last_finish == old @last_finish + 1
       and @finishers.row(@last_finish) is some(totals)
-      and totals.identity == was.hesitation + was.seconds_on(:identity, @call_clock, timing)
-      and totals.form == was.seconds_on(:form, @call_clock, timing)
-      and totals.upload == was.seconds_on(:upload, @call_clock, timing)
+      and totals.identity == was.hesitation + was.seconds_on(:identity, self, timing)
+      and totals.form == was.seconds_on(:form, self, timing)
+      and totals.upload == was.seconds_on(:upload, self, timing)
   } else {
     @last_finish == old @last_finish and identical(@finishers, old @finishers)
   }
@@ -214,6 +211,6 @@ pub fn Room.leave(edit self, ticket: Str, timing: Timing, step_samples: SampleCo
   @last_to_leave = leaver.number
   @applicants.remove(ticket)
 
-  leaver.record_call(@call_clock, timing)
+  @time_call(edit leaver, timing)
   if step_samples is not none and leaver.totals() is some(totals) { @add_finisher(totals) }
 }

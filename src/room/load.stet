@@ -14,11 +14,11 @@ fn Room.awake(
     result.to_list().any(row => row.0 == ticket)
       == (@holder(ticket) is some(session)
         and session.stage == stage
-        and @call_clock - session.heard_at <= quiet_seconds)
+        and @clock - @last_call_time(session) <= quiet_seconds)
   }
 
   key = stage_key(stage)
-  @applicants.all_by(it => it.heard).from((key, @call_clock - quiet_seconds)).through(key)
+  @applicants.all_by(it => it.heard).from((key, @heard_at_after(quiet_seconds))).through(key)
 }
 
 pub fn Room.count_awake(self, stage: Stage, timing: Timing) -> Size {

@@ -9,44 +9,47 @@ spec fn Applicant.has_called_every_step(self) -> Bool {
   @stage is :applying(_) and @has_called(:identity) and @has_called(:form) and @has_called(:upload)
 }
 
-// How much of the gap since their last call counts, if the next comes at `now`.
-spec fn Applicant.gap_until(self, now: Int, timing: Timing) -> Int {
-  if timing.quiet_seconds is some(quiet) and now > @heard_at + quiet { return quiet }
-  now - @heard_at
+// How much of the gap since their last call counts, if the next comes at `room`'s time.
+spec fn Applicant.gap_until(self, room: Room, timing: Timing) -> Int {
+  last_call = room.last_call_time(self)
+  if timing.quiet_seconds is some(quiet) and room.clock > last_call + quiet { return quiet }
+  room.clock - last_call
 }
 
-spec fn Applicant.hesitation_by(self, now: Int, timing: Timing) -> Int {
-  if @stage is :admitted { @hesitation + @gap_until(now, timing) } else { @hesitation }
+spec fn Applicant.hesitation_by(self, room: Room, timing: Timing) -> Int {
+  if @stage is :admitted { @hesitation + @gap_until(room, timing) } else { @hesitation }
 }
 
-// The total of their visits to a step, if their next call comes at `now`.
-spec fn Applicant.seconds_on(self, step: Step, now: Int, timing: Timing) -> Int {
+// The total of their visits to a step, if their next call comes at `room`'s time.
+spec fn Applicant.seconds_on(self, step: Step, room: Room, timing: Timing) -> Int {
   spent = @spent else return 0
   earlier = spent.at(step) else 0
-  if @stage == :applying(step) { earlier + @gap_until(now, timing) } else { earlier }
+  if @stage == :applying(step) { earlier + @gap_until(room, timing) } else { earlier }
 }
 
-spec fn Applicant.has_timed_call_since(self, was: Applicant, now: Int, timing: Timing) -> Bool {
-  @heard_at == now and @hesitation == was.hesitation_by(now, timing) and match @spent {
-    none => was.spent is none
-    some(spent) => was.spent is not none and every step: Step {
-      match spent.at(step) {
-        none => not was.has_called(step)
-        some(seconds) => was.has_called(step) and seconds == was.seconds_on(step, now, timing)
+spec fn Applicant.has_timed_call_since(self, was: Applicant, room: Room, timing: Timing) -> Bool {
+  room.last_call_time(self) == room.clock
+    and @hesitation == was.hesitation_by(room, timing)
+    and match @spent {
+      none => was.spent is none
+      some(spent) => was.spent is not none and every step: Step {
+        match spent.at(step) {
+          none => not was.has_called(step)
+          some(seconds) => was.has_called(step) and seconds == was.seconds_on(step, room, timing)
+        }
       }
     }
-  }
 }
 
 // Adds the gap since a session's last call to the step that it was on, or to its hesitation.
-fn Applicant.record_call(edit self, now: Int, timing: Timing) {
-  silence = now - @heard_at
+fn Room.time_call(self, edit session: Applicant, timing: Timing) {
+  silence = @seconds_since_call(session)
   gap = min(silence, timing.quiet_seconds else silence)
-  @heard_at = now
-  if @stage is :admitted { @hesitation += gap }
+  @mark_heard(edit session)
+  if session.stage is :admitted { session.hesitation += gap }
 
-  :applying(step) = @stage else return
-  edit spent = @spent else return
+  :applying(step) = session.stage else return
+  edit spent = session.spent else return
   spent.at(step) = (spent.at(step) else 0) + gap
 }
 

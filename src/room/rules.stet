@@ -92,23 +92,11 @@ pub Room is saved_state.Stored {
 
     kept_clock = tx.keeps_rule(
       "the clock moves only forward, by a second, in a change that touches no applicant",
-      after.clock == before.clock
-        or after.clock == before.clock + 1
+      after.is_later_than(before, seconds: 0)
+        or after.is_later_than(before, seconds: 1)
           and after.applicants.all_changes(before.applicants, (_, _, _) => false),
     )
     proved require kept_clock
-
-    kept_step_clock = tx.keeps_rule(
-      "the step clock moves with the clock",
-      after.step_clock == before.step_clock + if after.clock == before.clock { 0 } else { 1 },
-    )
-    proved require kept_step_clock
-
-    kept_call_clock = tx.keeps_rule(
-      "the call clock moves with the clock",
-      after.call_clock == before.call_clock + if after.clock == before.clock { 0 } else { 1 },
-    )
-    proved require kept_call_clock
 
     kept_deadlines = tx.keeps_rule(
       "no deadline is brought forward, except that a return or a first step starts a new one",
