@@ -96,32 +96,38 @@ pub fn Room.check_in(
   claim if @is_held_too_long(ticket, timing) { (old self).is_held_too_long(ticket, timing) }
 
   var applicant = try @applicants.get(ticket)
+  @renew(edit applicant, timing)
+  if back_in_seconds is some(asked) { @hold_until_back(edit applicant, asked, timing) }
+  if applicant.stage.has_session() { @time_call(edit applicant, timing) }
+  @applicants.put(ticket, applicant)
+  applicant
+}
+
+fn Room.renew(self, edit applicant: Applicant, timing: Timing) {
+  present_until = @clock + timing.presence_seconds()
   match applicant.stage {
-    :waiting => applicant.hold_until(@clock + timing.presence_seconds())
+    :waiting => applicant.hold_until(present_until)
     :away => {
       // What was left of the grace period isn't time for which they count as present.
       applicant.stage = :waiting
-      applicant.deadline = @clock + timing.presence_seconds()
+      applicant.deadline = present_until
     }
     :admitted => if applicant.reminders < timing.max_reminders() {
       applicant.reminders += 1
-      applicant.hold_until(@clock + timing.presence_seconds() + timing.grace_seconds)
+      applicant.hold_until(present_until + timing.grace_seconds)
     }
-    :applying(_) => {
-      since_step = @seconds_since_step(applicant)
-      if since_step <= timing.stall_seconds { applicant.hold_until(@clock + timing.idle_seconds) }
-      if back_in_seconds is some(asked) {
-        // With no such bound, a tab that kept asking could hold a session, and a drain, forever.
-        longest = timing.stall_seconds + timing.idle_seconds - since_step
-        applicant.hold_until(@clock + min(asked, longest))
-      }
+    :applying(_) => if @seconds_since_step(applicant) <= timing.stall_seconds {
+      applicant.hold_until(@clock + timing.idle_seconds)
     }
   }
+}
 
-  if applicant.stage.has_session() { @time_call(edit applicant, timing) }
+fn Room.hold_until_back(self, edit applicant: Applicant, asked: BackInSeconds, timing: Timing) {
+  if applicant.stage is not :applying(_) { return }
 
-  @applicants.put(ticket, applicant)
-  applicant
+  // With no such bound, a tab that kept asking could hold a session, and a drain, forever.
+  longest = timing.stall_seconds + timing.idle_seconds - @seconds_since_step(applicant)
+  applicant.hold_until(@clock + min(asked, longest))
 }
 
 // Compares saying "I'll be back" with a plain check-in. Only the prover uses this.
