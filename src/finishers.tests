@@ -100,7 +100,7 @@ test "every visit counts, within bounds, and only a finisher is measured" {
 }
 
 // Gets a session, and lets so many seconds pass before its first step call.
-fn hesitate(ticket: Str, seconds: Int, checks_in: Bool = true) {
+fn wait_to_begin(ticket: Str, seconds: Int, checks_in: Bool = true) {
   _ = join(ticket)
   next_second()
   pass_seconds(seconds, if checks_in { [ticket] } else { [] })
@@ -108,22 +108,22 @@ fn hesitate(ticket: Str, seconds: Int, checks_in: Bool = true) {
 
 test "the wait to begin counts as time on identity, but not as a call of it" {
   with_full_limits(adaptive_portal, () => {
-    hesitate("ann", 4)
+    wait_to_begin("ann", 4)
     go_through("ann", [("identity", 2), ("form", 10), ("upload", 3)])
     _ = leave("ann")
     expect times_in_use() == [6, 10, 3]
 
-    hesitate("bob", 9, checks_in: false)
+    wait_to_begin("bob", 9, checks_in: false)
     go_through("bob", [("identity", 2), ("form", 3), ("upload", 4)])
     _ = leave("bob")
     expect times_in_use() == [7, 3, 4]
 
-    hesitate("cy", 3)
+    wait_to_begin("cy", 3)
     go_through("cy", [("form", 5), ("identity", 2), ("upload", 2)])
     _ = leave("cy")
     expect times_in_use() == [5, 5, 2]
 
-    hesitate("dee", 3)
+    wait_to_begin("dee", 3)
     go_through("dee", [("form", 2), ("upload", 1)])
     _ = leave("dee")
     expect times_in_use() == [5, 5, 2]
@@ -132,7 +132,7 @@ test "the wait to begin counts as time on identity, but not as a call of it" {
 
 test "the wait to begin outlasts a kill, and the downtime adds nothing to it" {
   with_config(adaptive_portal, () => {
-    hesitate("ann", 3)
+    wait_to_begin("ann", 3)
     kill()
     wait(20s)
     start([])

@@ -322,10 +322,10 @@ test "the room agrees with a plain list when finishers are measured" (
   step_samples: FewSamples,
 ) {
   var events: List<Event> = []
-  for turn, (hesitation, journey) in journeys {
+  for turn, (wait_to_begin, journey) in journeys {
     name = Name.all[turn % 4]
-    events.append([:everyone_joins, :pass_seconds(1), :pass_seconds(hesitation.seconds)])
-    if hesitation.meanwhile is some(event) { events.push(event) }
+    events.append([:everyone_joins, :pass_seconds(1), :pass_seconds(wait_to_begin.seconds)])
+    if wait_to_begin.meanwhile is some(event) { events.push(event) }
     for step in Step.all {
       visit = journey.at(step)
       events.append([:reach(name, step), :pass_seconds(visit.seconds), :everyone_joins])

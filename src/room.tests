@@ -253,7 +253,7 @@ test "a session from before calls were timed is measured only if it hadn't begun
   expect hall.measured(1).size == measured
 }
 
-// Such data has no `hesitation`.
+// Such data has no `wait_to_begin`.
 test "a session from before the wait to begin was timed counts it from its last call" {
   var hall = Room { call_clock: 50 }
   hall.applicants.put("ann", Applicant { ..ann_at(:admitted), heard_at: 43 })

@@ -38,14 +38,21 @@ fn Room.start_session(edit self, ticket: Str, applicant: Applicant, timing: Timi
     and now.number == applicant.number
     and now.reminders == 0
     and @last_call_time(now) == @clock
-    and now.hesitation == 0
+    and now.wait_to_begin == 0
     and now.deadline == applicant.deadline + timing.grace_seconds + timing.start_seconds
   claim @applicants.differs_only_at(old @applicants, ticket)
   claim @has_more_sessions(old self, 1)
 
   // They may have just lost their connection, so the session outlasts their grace period.
   deadline = applicant.deadline + timing.grace_seconds + timing.start_seconds
-  var session = Applicant { ..applicant, stage: :admitted, deadline, reminders: 0, hesitation: 0 }
+  var session = Applicant {
+    ..applicant,
+    stage: :admitted,
+    deadline,
+    reminders: 0,
+    wait_to_begin: 0,
+  }
+
   @mark_heard(edit session)
   @applicants.put(ticket, session)
 
@@ -84,7 +91,7 @@ spec fn Room.has_only_admitted_since(self, before: Room, timing: Timing) -> Bool
         and now.number == was.number
         and now.reminders == 0
         and @last_call_time(now) == @clock
-        and now.hesitation == 0
+        and now.wait_to_begin == 0
         and now.deadline == was.deadline + timing.grace_seconds + timing.start_seconds
   }
 }

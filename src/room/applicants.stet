@@ -29,12 +29,14 @@ pub data Applicant {
   last_step_at: Int = 0,
   heard_at: Int = 0,
 
-  hesitation: Int = 0,  // Their seconds from admission to their first step call, so far.
+  wait_to_begin: Int = 0,  // Their seconds from admission to their first step call, so far.
 
   // Their seconds on each step that they were on before their last call. It's none until they
   // begin, and stays so for a session that began before calls were timed.
   spent: PerStep<Int?>? = none,
 }
+
+pub Applicant is store.Row { wait_to_begin as "hesitation" }
 
 // The timing may have been shortened by a restart, which takes back no time that was promised.
 fn Applicant.hold_until(edit self, deadline: Int) { @deadline = max(@deadline, deadline) }

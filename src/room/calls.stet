@@ -26,7 +26,7 @@ spec fn Applicant.is_renewal_of(
         and @deadline == max(was.deadline, present_until + timing.grace_seconds)
         and @reminders == was.reminders + 1
     } else {
-      self == Applicant { ..was, heard_at: @heard_at, hesitation: @hesitation, spent: @spent }
+      self == Applicant { ..was, heard_at: @heard_at, wait_to_begin: @wait_to_begin, spent: @spent }
     }
     :applying(_) => {
       stalls_at = room.last_step_time(was) + timing.stall_seconds
@@ -171,7 +171,7 @@ pub fn Room.reach_step(edit self, ticket: Str, step: Step, timing: Timing) -> Bo
       and @last_step_time(now) == @clock
       and if was.stage is :admitted {
         @last_call_time(now) == @clock
-          and now.hesitation == was.hesitation_by(self, timing)
+          and now.wait_to_begin == was.wait_to_begin_until(self, timing)
           and now.spent is some(PerStep { identity: none, form: none, upload: none })
       } else {
         now.has_timed_call_since(was, self, timing)
@@ -206,7 +206,7 @@ pub fn Room.leave(edit self, ticket: Str, timing: Timing, step_samples: SampleCo
       and was.has_called_every_step() {
     @last_finish == old @last_finish + 1
       and @finishers.row(@last_finish) is some(totals)
-      and totals.identity == was.hesitation + was.seconds_on(:identity, self, timing)
+      and totals.identity == was.wait_to_begin + was.seconds_on(:identity, self, timing)
       and totals.form == was.seconds_on(:form, self, timing)
       and totals.upload == was.seconds_on(:upload, self, timing)
   } else {

@@ -16,8 +16,8 @@ spec fn Applicant.gap_until(self, room: Room, timing: Timing) -> Int {
   room.clock - last_call
 }
 
-spec fn Applicant.hesitation_by(self, room: Room, timing: Timing) -> Int {
-  if @stage is :admitted { @hesitation + @gap_until(room, timing) } else { @hesitation }
+spec fn Applicant.wait_to_begin_until(self, room: Room, timing: Timing) -> Int {
+  if @stage is :admitted { @wait_to_begin + @gap_until(room, timing) } else { @wait_to_begin }
 }
 
 // The total of their visits to a step, if their next call comes at `room`'s time.
@@ -29,7 +29,7 @@ spec fn Applicant.seconds_on(self, step: Step, room: Room, timing: Timing) -> In
 
 spec fn Applicant.has_timed_call_since(self, was: Applicant, room: Room, timing: Timing) -> Bool {
   room.last_call_time(self) == room.clock
-    and @hesitation == was.hesitation_by(room, timing)
+    and @wait_to_begin == was.wait_to_begin_until(room, timing)
     and match @spent {
       none => was.spent is none
       some(spent) => was.spent is not none and every step: Step {
@@ -41,12 +41,12 @@ spec fn Applicant.has_timed_call_since(self, was: Applicant, room: Room, timing:
     }
 }
 
-// Adds the gap since a session's last call to the step that it was on, or to its hesitation.
+// Adds the gap since a session's last call to the step that it was on, or to its wait to begin.
 fn Room.time_call(self, edit session: Applicant, timing: Timing) {
   silence = @seconds_since_call(session)
   gap = min(silence, timing.quiet_seconds else silence)
   @mark_heard(edit session)
-  if session.stage is :admitted { session.hesitation += gap }
+  if session.stage is :admitted { session.wait_to_begin += gap }
 
   :applying(step) = session.stage else return
   edit spent = session.spent else return
@@ -58,8 +58,9 @@ fn Applicant.totals(self) -> PerStep<Int>? {
   if @stage is not :applying(_) { return none }
   spent = try @spent
 
-  // They counted as load on identity while they hesitated, so that time has to count there too.
-  identity = @hesitation + try spent.identity
+  // They counted as load on identity while they waited to begin, so that time has to count there
+  // too.
+  identity = @wait_to_begin + try spent.identity
   PerStep { identity, form: try spent.form, upload: try spent.upload }
 }
 
