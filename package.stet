@@ -11,6 +11,7 @@ limits src/main.stet
   only src/rounds may use src/room.Room.admit
   only src/rounds may use src/health.Health.record_progress
   only src/tickets may use src/gateway.Silence.reset
+  only src/memory may use src/room.Room.set_memory_limit
   only src/operator may use src/room.Room.set_limit
   only src/operator may use src/room.Room.set_draining
   only src/operator may use src/room.Room.forget_finishers

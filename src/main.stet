@@ -11,7 +11,7 @@ import server/http
 import server/saved_state
 import ./gateway { Silence, Stopwatch }
 import ./health { Health, Verdict }
-import ./memory { LatestRefusal, Refusals }
+import ./memory { LatestShortage, Shortage }
 import ./operator
 import ./policy { Policy }
 import ./portal { Gauges, Panel }
@@ -95,9 +95,10 @@ fn main() {
       settings.Given = settings.give(configured),
       Gauges = Panel(configured.services),
       Silence = Stopwatch(),
-      Refusals = LatestRefusal(),
+      Shortage = LatestShortage(),
       Health = Verdict() {
     memory.check_saved_line()
+    memory.save_limit_if_smaller()
     cores.each(config.core_count(port), _ => serve(host, port, callers, urls))
   }
 }

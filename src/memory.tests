@@ -1,4 +1,4 @@
-// Scenes in which memory is so full that the store refuses every change that adds data.
+// In these scenes, memory is so full that the store refuses every change that adds data.
 import runtime
 import server/scenarios { anonymous, wait }
 import ./scenes {
@@ -64,4 +64,17 @@ test "whatever someone holds when memory fills, they keep it for as long as they
     pass_seconds(1, ["ann"])
     expect reach("ann", "upload") == 204
   })
+}
+
+test "returns add a third to the memory of those who are away, going by their tickets' sizes" {
+  var hall = Room.new()
+  expect percent_added_by_returns(hall) == 0
+  room.put_at(edit hall, "a".repeat(256), :away)
+  expect percent_added_by_returns(hall) == 33
+
+  other = each(room.Stage.waiting, :admitted, :applying(:identity), :applying(:upload))
+  room.put_at(edit hall, "b", other)
+  expect percent_added_by_returns(hall) == 30
+  room.put_at(edit hall, "c".repeat(256), other)
+  expect percent_added_by_returns(hall) == 13
 }

@@ -80,20 +80,8 @@ pub fn Room.session_count(self) -> Int {
     + @count(:applying(:upload))
 }
 
-// Returns by how much the applicants' memory would grow if all who are away came back. A row and
-// each of its index entries hold a copy of the ticket, which makes three for them and four for
-// others.
-pub fn Room.percent_added_by_returns(self) -> Int {
-  away = @bytes_per_copy(:away)
-  if away == 0 { return 0 }
-
-  others = @bytes_per_copy(:waiting)
-    + @bytes_per_copy(:admitted)
-    + Step.all.sum(step => @bytes_per_copy(:applying(step)))
-  100 * away / (3 * away + 4 * others)
-}
-
-fn Room.bytes_per_copy(self, stage: Stage) -> Int {
+// Returns about how many bytes one index needs for everyone at a stage.
+pub fn Room.bytes_per_copy(self, stage: Stage) -> Int {
   @applicants.sum_by(it => it.stage, stage_key(stage))
 }
 

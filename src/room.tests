@@ -2,6 +2,11 @@
 
 fn ann_at(stage: Stage) -> Applicant { Applicant { number: 1, stage, deadline: 10 } }
 
+// Gives a ticket a row directly, whatever the rules say.
+pub fn put_at(edit hall: Room, ticket: Str, stage: Stage) {
+  hall.applicants.put(ticket, ann_at(stage))
+}
+
 // Returns whether the rules let the worker change Ann's row from `was` to `now`.
 fn may_change(was: Applicant?, now: Applicant?, is_draining: Bool = false) -> Bool {
   var before = Room { clock: 10, is_draining, last_number: was?.number else 0 }
@@ -277,17 +282,4 @@ test "no total counts as more than a day" {
 
 test "a session that the round is about to remove has no time left, and never less" {
   expect Room { clock: 11 }.seconds_left(ann_at(:applying(:form))) == 0
-}
-
-test "returns add a third to the memory of those who are away, going by their tickets' sizes" {
-  var hall = Room {}
-  expect hall.percent_added_by_returns() == 0
-  hall.applicants.put("a".repeat(256), ann_at(:away))
-  expect hall.percent_added_by_returns() == 33
-
-  other = ann_at(each(:waiting, :admitted, :applying(:identity), :applying(:upload)))
-  hall.applicants.put("b", other)
-  expect hall.percent_added_by_returns() == 30
-  hall.applicants.put("c".repeat(256), other)
-  expect hall.percent_added_by_returns() == 13
 }

@@ -5,7 +5,7 @@ import server/http
 import server/rules
 import ./gateway { Silence }
 import ./health { Health }
-import ./memory { Refusals }
+import ./memory
 import ./portal { Gauges }
 import ./room { database }
 import ./timings { Timing }
@@ -21,8 +21,7 @@ const admissions_per_round = 1000
 pub fn run(timing: Timing) {
   batch = BatchSize(min(max_batch, memory.rows_per_change() else max_batch))
   while tasks.sleep(1s) is :woke and not http.is_stopping() {
-    // Time mustn't run against someone who is retrying a call that there's no memory for.
-    if Refusals.has_any_within(Duration.from_seconds(timing.presence_seconds())) { continue }
+    if memory.must_skip_round(timing) { continue }
 
     http.finish_before_shutdown(() => run_round(timing, batch)) catch e {
       logging.error("a round couldn't be saved", [("problem", "{e}")])

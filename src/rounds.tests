@@ -5,7 +5,7 @@ import server/saved_state
 import ./gateway { Silence, Stopwatch }
 import ./gauge { Service }
 import ./health { Health, Verdict }
-import ./memory { LatestRefusal, Refusals }
+import ./memory { LatestShortage, Shortage }
 import ./panels { warm_up }
 import ./policy { Policy }
 import ./portal { Gauges, Panel }
@@ -19,7 +19,7 @@ with Env = FakeEnv {}
 with Fs, Disk, FileInfo, FileControl = FakeDisk.new()
 with saved_state.Store = database.open_in("data")
 with settings.Given = settings.give(Policy { services }), Gauges = Panel(services)
-with Silence = Stopwatch(), Health = Verdict(), Refusals = LatestRefusal()
+with Silence = Stopwatch(), Health = Verdict(), Shortage = LatestShortage()
 
 // Each ticket is named after the number that it gets. Nobody is admitted until `warm_up`.
 fn line_up(crowd: Size) {

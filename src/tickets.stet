@@ -7,7 +7,7 @@ import server/verbs { Verbs }
 import ./gateway { Silence }
 import ./gauge { Gauge }
 import ./health { Health }
-import ./memory { Refusals }
+import ./memory
 import ./policy { Policy }
 import ./portal { Gauges }
 import ./room { Applicant, BackInSeconds, Room, Ticket, database }
@@ -30,14 +30,13 @@ inline fn write(
   change: Edit<Room, Response>,
 ) -> Response {
   Silence.reset()
-  is_memory_short = memory.usage().is_short()
+  usage = memory.usage()
   database.write(request, caller, (room, tx) => {
-    // Timing a session's calls adds a few bytes to its row, for which the store might refuse them.
-    if is_memory_short and room.has_session(ticket) { tx.allow_when_full() }
+    usage.let_session_use_reserve(room, ticket, edit tx)
     change(edit room, edit tx)
   }) catch e {
     if e.status >= 500 { Health.record_failure() }
-    if e.status == 507 and memory.usage().is_nearly_full() { Refusals.record() }
+    memory.note_failed_call(e)
     fail e
   }
 }
@@ -84,12 +83,12 @@ fn join(caller: SignedIn<Text>, request: Request, ticket: Ticket) -> Response {
   gauges = Gauges.all()
   write(request, caller, ticket, (room, _) => {
     is_newcomer = not room.has_ticket(ticket)
-    ticket_limit = if usage.has_room_for_newcomer(room) { max_tickets } else { 0 }
-    applicant = room.join(ticket, timing, ticket_limit) catch refusal {
+    is_memory_full = not usage.has_room_for_newcomer(room)
+    applicant = room.join(ticket, timing, max_tickets, is_memory_full) catch refusal {
       fail error.conflict(code: "{refusal}")
     }
 
-    if is_newcomer { room.set_memory_limit(usage.limit) }
+    if is_newcomer { usage.save_limit_for_newcomer(edit room) }
     http.json_of(200, standing(room, applicant, gauges, timing))
   })
 }

@@ -54,10 +54,16 @@ spec fn Room.is_held_too_long(self, ticket: Str, timing: Timing) -> Bool {
 }
 
 // Puts a new ticket at the back of the line. For one that's already here, it's just a check-in.
-pub fn Room.join(edit self, ticket: Str, timing: Timing, max_tickets: Headcount) -> Applicant {
+pub fn Room.join(
+  edit self,
+  ticket: Str,
+  timing: Timing,
+  max_tickets: Headcount,
+  is_memory_full: Bool = false,
+) -> Applicant {
   claim fails
     == ((old self).holder(ticket) is none
-      and (@is_draining or (old @applicants).size() >= max_tickets))
+      and (@is_draining or is_memory_full or (old @applicants).size() >= max_tickets))
   claim if succeeds { @holder(ticket) == result }
   claim if succeeds {
     match (old self).holder(ticket) {
@@ -71,7 +77,7 @@ pub fn Room.join(edit self, ticket: Str, timing: Timing, max_tickets: Headcount)
 
   if @check_in(ticket, timing) is some(known) { return known }
   if @is_draining { fail Refusal.line_closed }
-  if @applicants.size() >= max_tickets { fail Refusal.line_full }
+  if is_memory_full or @applicants.size() >= max_tickets { fail Refusal.line_full }
 
   @last_number += 1
   deadline = @clock + timing.presence_seconds()
