@@ -1,4 +1,5 @@
 """Helpers for the scripts that run the built worker."""
+import functools
 import http.client
 import http.server
 import json
@@ -25,11 +26,63 @@ class HealthyService(http.server.BaseHTTPRequestHandler):
         pass
 
 
-def start_portal():
-    """Returns a URL that can stand for all three services."""
+@functools.cache
+def portal_url():
+    """Starts a server that stands for all three services."""
     portal = http.server.ThreadingHTTPServer(("127.0.0.1", 0), HealthyService)
     threading.Thread(target=portal.serve_forever, daemon=True).start()
     return f"http://127.0.0.1:{portal.server_port}/health"
+
+
+def write_config(capacity, step_seconds=60, step_samples=None, **timing):
+    service = {"capacity": capacity, "step_seconds": step_seconds, "target_ms": 10_000}
+    config = {"timing": timing, "services": {name: service for name in STEPS}}
+    if step_samples:
+        config["step_samples"] = step_samples
+    with open("config.json", "w") as file:
+        json.dump(config, file)
+
+
+def write_roomy_config(check_in_seconds, capacity=1_000_000):
+    """Nobody lapses under this config, and by default the portal bears everyone."""
+    timing = {"check_in_seconds": check_in_seconds, "grace_seconds": 3600, "idle_seconds": 7200}
+    write_config(capacity, step_samples=1, **timing)
+
+
+class Worker(subprocess.Popen):
+    """It's killed at the end of its `with` block, so the next one starts as after a crash."""
+
+    def __exit__(self, *failure):
+        self.kill()
+        super().__exit__(*failure)
+
+
+def try_to_start_worker(**settings):
+    """Returns the worker, or none if it refuses to start because it needs more memory."""
+    environment = dict(
+        os.environ,
+        GATEWAY_TOKENS=f"gateway:{GATEWAY}",
+        OPERATOR_TOKENS=f"olga:{OPERATOR}",
+        **{f"{step.upper()}_URL": portal_url() for step in STEPS},
+        **settings,
+    )
+    command = [environment["PROGRAM"], "--config", "config.json"]
+    with open("worker.log", "w") as log:
+        worker = Worker(command, env=environment, stdout=subprocess.PIPE, stderr=log)
+    if worker.stdout.readline().startswith(b"ready"):
+        return worker
+
+    exit_code = worker.wait()
+    with open("worker.log") as log:
+        logged = log.read()
+    assert exit_code == 2 and "more memory is needed" in logged, (exit_code, logged)
+    return None
+
+
+def start_worker(**settings):
+    worker = try_to_start_worker(**settings)
+    assert worker, "it asked for more memory"
+    return worker
 
 
 class Client:
@@ -50,24 +103,51 @@ class Client:
         return reply
 
 
-def call_for_each(tickets, method, suffix="", status=200):
+def status():
+    return Client(OPERATOR).call("GET", "/status")
+
+
+def expect_healthy():
+    Client(OPERATOR).call("GET", "/healthz")
+
+
+def set_limit(max_sessions):
+    Client(OPERATOR).call("PUT", "/limit", status=204, body={"max_sessions": max_sessions})
+
+
+def call_for_each(tickets, method, suffix="", status=200, connections=CONNECTIONS):
     """Returns each ticket's reply."""
 
     def call_for_share(first):
         gateway = Client(GATEWAY)
-        share = list(tickets)[first::CONNECTIONS]
+        share = list(tickets)[first::connections]
         return [(it, gateway.call(method, f"/tickets/{it}{suffix}", status)) for it in share]
 
-    with ThreadPoolExecutor(CONNECTIONS) as pool:
-        shares = pool.map(call_for_share, range(CONNECTIONS))
+    with ThreadPoolExecutor(connections) as pool:
+        shares = pool.map(call_for_share, range(connections))
         return dict(pair for share in shares for pair in share)
 
 
-def join_until_admitted(tickets):
-    deadline = time.monotonic() + 60
-    while any(reply["state"] == "waiting" for reply in call_for_each(tickets, "PUT").values()):
-        assert time.monotonic() < deadline, "they weren't admitted"
-        time.sleep(0.2)
+def numbers_in(replies):
+    return {ticket: reply["number"] for ticket, reply in replies.items()}
+
+
+def expect_same_numbers(numbers):
+    """Checks everyone in."""
+    assert numbers_in(call_for_each(numbers, "POST", "/check-in")) == numbers
+
+
+def call_step(tickets, step):
+    call_for_each(tickets, "POST", f"/steps/{step}", status=204)
+
+
+def call_every_step(tickets):
+    for step in STEPS:
+        call_step(tickets, step)
+
+
+def random_ticket(size):
+    return secrets.token_urlsafe(size)[:size]
 
 
 def join_until_refused(ticket_size=256):
@@ -76,7 +156,7 @@ def join_until_refused(ticket_size=256):
     def join_some(_):
         gateway, joined = Client(GATEWAY), []
         while True:
-            ticket = secrets.token_urlsafe(ticket_size)[:ticket_size]
+            ticket = random_ticket(ticket_size)
             status, reply = gateway.send("PUT", f"/tickets/{ticket}")
             if status != 200:
                 assert (status, reply["error"]) == (409, "line_full"), (status, reply)
@@ -87,59 +167,35 @@ def join_until_refused(ticket_size=256):
         return dict(pair for share in pool.map(join_some, range(CONNECTIONS)) for pair in share)
 
 
-def wait_until_all_are_away():
-    operator, gateway = Client(OPERATOR), Client(GATEWAY)
-    deadline = time.monotonic() + 60
-    while operator.call("GET", "/status")["waiting"] > 0:
-        assert time.monotonic() < deadline, "the rounds have stopped"
-        gateway.call("POST", "/tickets/nobody/check-in", status=404)  # so that there's no pause
-        gateway.call("GET", "/healthz")
+def wait_until(is_done, complaint, seconds=60):
+    deadline = time.monotonic() + seconds
+    while not is_done():
+        assert time.monotonic() < deadline, complaint
         time.sleep(0.2)
 
 
-def try_to_start_worker(service_url, **settings):
-    """Returns the worker, or none if it refuses to start because it needs more memory."""
-    environment = dict(
-        os.environ,
-        GATEWAY_TOKENS=f"gateway:{GATEWAY}",
-        OPERATOR_TOKENS=f"olga:{OPERATOR}",
-        IDENTITY_URL=service_url,
-        FORM_URL=service_url,
-        UPLOAD_URL=service_url,
-        **settings,
-    )
-    command = [os.environ["PROGRAM"], "--config", "config.json"]
-    with open("worker.log", "w") as log:
-        worker = subprocess.Popen(command, env=environment, stdout=subprocess.PIPE, stderr=log)
-    if worker.stdout.readline().startswith(b"ready"):
-        return worker
+def join_until_admitted(tickets):
+    def are_admitted():
+        return all(it["state"] == "admitted" for it in call_for_each(tickets, "PUT").values())
 
-    exit_code = worker.wait()
-    with open("worker.log") as log:
-        logged = log.read()
-    assert exit_code == 2 and "more memory is needed" in logged, (exit_code, logged)
-    return None
+    wait_until(are_admitted, "they weren't admitted")
 
 
-def start_worker(service_url, **settings):
-    worker = try_to_start_worker(service_url, **settings)
-    assert worker, "it asked for more memory"
-    return worker
+def wait_until_nobody_waits(seconds=60):
+    """They're all away or admitted by then. The worker has to stay healthy meanwhile."""
+
+    def is_nobody_waiting():
+        Client(GATEWAY).call("POST", "/tickets/nobody/check-in", status=404)  # to prevent a pause
+        expect_healthy()
+        return status()["waiting"] == 0
+
+    wait_until(is_nobody_waiting, "the rounds have stopped", seconds)
 
 
-def stop(worker):
-    worker.kill()
-    worker.wait()
-
-
-def write_roomy_config(check_in_seconds):
-    """Nobody lapses under this config, and the portal bears everyone."""
-    service = {"capacity": 1_000_000, "step_seconds": 60, "target_ms": 10_000}
-    services = {name: service for name in STEPS}
-    timing = {"check_in_seconds": check_in_seconds, "grace_seconds": 3600, "idle_seconds": 7200}
-    with open("config.json", "w") as file:
-        json.dump({"timing": timing, "step_samples": 1, "services": services}, file)
-
-
-def set_limit(max_sessions):
-    Client(OPERATOR).call("PUT", "/limit", status=204, body={"max_sessions": max_sessions})
+def fill_with_people_who_are_away():
+    """They take less memory than those who are present, so a second crowd fits after the first."""
+    numbers = {}
+    for _ in range(2):
+        numbers |= join_until_refused()
+        wait_until_nobody_waits()
+    return numbers

@@ -3,68 +3,48 @@
 import os
 import time
 
-from harness import OPERATOR, STEPS, Client, call_for_each, join_until_admitted
-from harness import join_until_refused, set_limit, start_portal, start_worker, stop
-from harness import try_to_start_worker, wait_until_all_are_away, write_roomy_config
+from harness import call_every_step, call_for_each, call_step, expect_healthy, expect_same_numbers
+from harness import fill_with_people_who_are_away, join_until_admitted, numbers_in, set_limit
+from harness import start_worker, status, try_to_start_worker, write_roomy_config
 
 APPLICANTS = ["ann", "bob", "cy"]
 FILLED_UNDER, *SMALLER_LIMITS = os.environ.get("LIMITS", "96M 64M").split()
 
 
-def numbers_in(replies):
-    return {ticket: reply["number"] for ticket, reply in replies.items()}
-
-
 def serve_everyone(worker, numbers):
-    try:
-        assert numbers_in(call_for_each(numbers, "POST", "/check-in")) == numbers
-        for step in STEPS:
-            call_for_each(APPLICANTS, "POST", f"/steps/{step}", status=204)
-    finally:
-        stop(worker)
+    with worker:
+        expect_same_numbers(numbers)
+        call_every_step(APPLICANTS)
 
 
-def a_full_line_is_served_or_refused(service_url):
+def a_full_line_is_served_or_refused():
     write_roomy_config(check_in_seconds=1)
-    worker = start_worker(service_url, STET_MEMORY=FILLED_UNDER)
-    try:
+    with start_worker(STET_MEMORY=FILLED_UNDER):
         set_limit(3)
         join_until_admitted(APPLICANTS)
-        call_for_each(APPLICANTS, "POST", "/steps/form", status=204)
-        numbers = {}
-        for _ in range(2):
-            numbers |= join_until_refused()
-            wait_until_all_are_away()
-    finally:
-        stop(worker)
+        call_step(APPLICANTS, "form")
+        numbers = fill_with_people_who_are_away()
 
     write_roomy_config(check_in_seconds=300)
     for memory in SMALLER_LIMITS:
-        if worker := try_to_start_worker(service_url, STET_MEMORY=memory):
+        if worker := try_to_start_worker(STET_MEMORY=memory):
             serve_everyone(worker, numbers)
 
-    serve_everyone(start_worker(service_url, STET_MEMORY=FILLED_UNDER), numbers)
+    serve_everyone(start_worker(STET_MEMORY=FILLED_UNDER), numbers)
 
 
-def a_short_line_fits_in_the_smallest_limit(service_url):
+def a_short_line_fits_in_the_smallest_limit():
     write_roomy_config(check_in_seconds=1)
-    worker = start_worker(service_url, STET_MEMORY="128M", DATA="short")
-    try:
+    with start_worker(STET_MEMORY="128M", DATA="short"):
         set_limit(0)
         numbers = numbers_in(call_for_each(range(200), "PUT"))
-    finally:
-        stop(worker)
 
-    worker = start_worker(service_url, STET_MEMORY="64M", DATA="short")
-    try:
-        assert numbers_in(call_for_each(numbers, "POST", "/check-in")) == numbers
+    with start_worker(STET_MEMORY="64M", DATA="short"):
+        expect_same_numbers(numbers)
         time.sleep(2)
-        assert Client(OPERATOR).call("GET", "/status")["is_paused"]
-        Client(OPERATOR).call("GET", "/healthz")
-    finally:
-        stop(worker)
+        assert status()["is_paused"]
+        expect_healthy()
 
 
-portal_url = start_portal()
-a_full_line_is_served_or_refused(portal_url)
-a_short_line_fits_in_the_smallest_limit(portal_url)
+a_full_line_is_served_or_refused()
+a_short_line_fits_in_the_smallest_limit()
