@@ -1,3 +1,0 @@
-#!/bin/sh
-# Runs test/less_memory.py on a longer line. Run it in an empty folder, with PROGRAM and PORT set.
-LIMITS="128M 76M 88M" exec "$(dirname "$0")/../test/less_memory.py"
