@@ -1,8 +1,8 @@
 // Scenes about which trouble lowers a service's ceiling.
 import server/scenarios { set_peer, wait, wait_for }
+import ./configs { adaptive_portal }
 import ./scenes {
-  adaptive_portal, admitted_among, check_in, join, next_second, per_service, reach,
-  with_full_limits,
+  admitted_among, check_in, join, next_second, per_service, reach, with_full_limits,
 }
 
 with scenarios

@@ -1,22 +1,18 @@
 // Scenes about the estimates that people are given while there's room for them.
 import server/scenarios { wait }
+import ./configs { Config, ServiceConfig, adaptive_portal }
 import ./scenes {
-  adaptive_portal, check_in, join, next_second, pass_seconds, reach, set_limit, status, with_config,
+  check_in, join, next_second, pass_seconds, reach, set_limit, status, with_config,
   with_full_limits,
 }
+import ./steps { PerStep }
 
 with scenarios
 
-fn with_service(config: Str, name: Str, capacity: Int, step_seconds: Int) -> Text {
-  config.replace(
-    "\"{name}\": \{ \"capacity\": 100, \"step_seconds\": 10",
-    "\"{name}\": \{ \"capacity\": {capacity}, \"step_seconds\": {step_seconds}",
-  )
-}
-
 test "the operator's limit delays only those beyond its free seats" {
-  var config = with_service(adaptive_portal, "identity", 10, 10)
-  for name in ["form", "upload"] { config = with_service(config, name, 1000, 100) }
+  config = adaptive_portal
+    .with_services([:identity], capacity: 10)
+    .with_services([:form, :upload], capacity: 1000, step_seconds: 100)
   with_full_limits(config, () => {
     set_limit(30)
     for number in 1..=30 { _ = join("t{number}") }
@@ -31,13 +27,16 @@ test "the operator's limit delays only those beyond its free seats" {
   })
 }
 
-const roomy_portal = `
-  { "timing": { "check_in_seconds": 15, "grace_seconds": 120, "quiet_seconds": 45 }, "services": {
-    "identity": { "capacity": 2000, "step_seconds": 120, "target_ms": 800 },
-    "form": { "capacity": 1000, "step_seconds": 900, "target_ms": 500 },
-    "upload": { "capacity": 1000, "step_seconds": 180, "target_ms": 1500 }
-  } }
-  `
+const roomy_portal = Config {
+  services: PerStep {
+    identity: ServiceConfig { capacity: 2000, step_seconds: 120, target_ms: 800 },
+    form: ServiceConfig { capacity: 1000, step_seconds: 900 },
+    upload: ServiceConfig { capacity: 1000, step_seconds: 180, target_ms: 1500 },
+  },
+  check_in_seconds: 15,
+  grace_seconds: 120,
+  quiet_seconds: 45,
+}
 
 test "limits that are still climbing delay nobody who'll fit for longer than the climb" {
   set_time_limit(120s)

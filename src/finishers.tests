@@ -1,17 +1,16 @@
 // Scenes in which those who finish set the step times.
 import tasks
 import server/scenarios { checkpoint, kill, set_disk_fault, start, wait, wait_for }
+import ./configs { Config, adaptive_portal }
 import ./scenes {
-  adaptive_portal, check_in, gateway, join, leave, next_second, olga, pass_seconds, per_service,
-  reach, restart_with_config, status, with_config, with_full_limits, with_worker,
+  check_in, gateway, join, leave, next_second, olga, pass_seconds, per_service, reach,
+  restart_with_config, status, with_config, with_full_limits, with_worker,
 }
+import ./steps { Step }
 
 with scenarios
 
-fn sampling(step_samples: Int?) -> Text {
-  setting = step_samples.map(samples => `"step_samples": ` + "{samples},") else ""
-  adaptive_portal.replace(`"step_samples": 1,`, setting)
-}
+fn sampling(step_samples: Int?) -> Config { Config { ..adaptive_portal, step_samples } }
 
 fn times_in_use() -> List<Int> { per_service("step_seconds") }
 fn measured() -> Int { status().int_at("measured") }
@@ -144,8 +143,8 @@ test "the wait to begin outlasts a kill, and the downtime adds nothing to it" {
 }
 
 test "a silence adds at most quiet_seconds to a step, if that's set" {
-  (setting, on_form) = each((`"quiet_seconds": 5,`, 8), ("", 23))
-  with_full_limits(adaptive_portal.replace(`"quiet_seconds": 5,`, setting), () => {
+  (quiet_seconds, on_form) = each((some(5), 8), (none, 23))
+  with_full_limits(Config { ..adaptive_portal, quiet_seconds }, () => {
     visit("ann", [("identity", 2), ("form", 0)])
     pass_seconds(19, [])
     pass_seconds(4, ["ann"])
@@ -158,8 +157,7 @@ test "a silence adds at most quiet_seconds to a step, if that's set" {
 
 test "admissions and estimates take the times in use" {
   (step_samples, admitted, ahead, estimate) = each((some(1), 40, 9, 3), (none, 10, 39, 40))
-  config =
-    sampling(step_samples).replace(`"upload": { "capacity": 100`, `"upload": { "capacity": 10`)
+  config = sampling(step_samples).with_services([:upload], capacity: 10)
   with_full_limits(config, () => {
     finish("ann", 12, 12, 3)
     expect measured() == (step_samples else 0)
@@ -182,7 +180,7 @@ test "a restart applies its settings to the finishers so far" {
     finish("cy", 1, 1, 1)
     expect times_in_use() == [10, 10, 10] and measured() == 0
 
-    restart_with_config(sampling(2).replace(`"step_seconds": 10`, `"step_seconds": 1`))
+    restart_with_config(sampling(2).with_services(Step.all, step_seconds: 1))
     expect times_in_use() == [3, 6, 4] and measured() == 2
     restart_with_config(sampling(2))
     expect times_in_use() == [3, 8, 4]
@@ -191,7 +189,7 @@ test "a restart applies its settings to the finishers so far" {
 
 test "those who finish together are each measured once, whatever fails or is repeated" {
   // The simulation waits a minute after a fault, and the sessions have to last until their retries.
-  with_config(sampling(4).replace(`"idle_seconds": 30`, `"idle_seconds": 900`), () => {
+  with_config(Config { ..sampling(4), idle_seconds: 900 }, () => {
     visit("ann", [("identity", 2), ("form", 2), ("upload", 0)])
     visit("bob", [("identity", 2), ("form", 6), ("upload", 0)])
     tickets: [Str] = ["ann", "bob", "ann"]
@@ -205,7 +203,7 @@ test "those who finish together are each measured once, whatever fails or is rep
 
 // Uploads bear two sessions by the old times, and eight by Ann's.
 test "a round that a finish overtakes goes by the new times" {
-  config = adaptive_portal.replace(`"upload": { "capacity": 100`, `"upload": { "capacity": 2`)
+  config = adaptive_portal.with_services([:upload], capacity: 2)
   with_config(config, () => {
     visit("ann", [("upload", 1), ("form", 4), ("identity", 3)])
     for number in 1..=9 { _ = join("t{number}") }

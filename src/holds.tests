@@ -1,9 +1,10 @@
 // Scenes in which an applicant says that they'll be back.
 import tasks
 import server/scenarios { Reply, kill, power_loss, start, wait }
+import ./configs { Config, adaptive_portal }
 import ./scenes {
-  adaptive_portal, admitted_among, check_in, gateway, join, leave, next_second, olga, pass_seconds,
-  per_service, reach, restart_with_config, set_limit, status, with_config, with_short_timings,
+  admitted_among, check_in, gateway, join, leave, next_second, olga, pass_seconds, per_service,
+  reach, restart_with_config, set_limit, status, with_config, with_short_timings,
 }
 
 with scenarios
@@ -186,9 +187,7 @@ test "after stall_seconds, a hold is still granted up to that bound, which a ste
 test "a restart with shorter timings takes nothing from a hold" {
   with_config(adaptive_portal, () => {
     begin_and_ask()
-    restart_with_config(
-      adaptive_portal.replace(`"idle_seconds": 30`, `"idle_seconds": 10, "stall_seconds": 1`)
-    )
+    restart_with_config(Config { ..adaptive_portal, idle_seconds: 10, stall_seconds: 1 })
     pass_seconds(2, [])
     expect told(ask("ann", 60)) == 58
   })

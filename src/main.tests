@@ -1,13 +1,13 @@
-import json
 import tasks
 import server/scenarios {
   Behavior, peer_address, set_peer_behavior, anonymous, checkpoint, move_clock, power_loss,
   send_sigterm, set_disk_fault, set_peer, start, wait,
 }
+import ./configs { Config, adaptive_portal, small_portal }
 import ./scenes {
-  adaptive_portal, before_starting, gateway_token, operator_token, pass_seconds,
-  restart_with_config, set_limit, with_config, admitted_among, check_in, gateway, join, leave, olga,
-  open_portal, reach, restart_with_setting, status, stay, with_portal_down, with_worker,
+  before_starting, gateway_token, operator_token, pass_seconds, restart_with_config, set_limit,
+  with_config, admitted_among, check_in, gateway, join, leave, olga, open_portal, reach, status,
+  stay, with_portal_down, with_worker,
 }
 
 with scenarios
@@ -417,9 +417,8 @@ test "nobody gets in once a drain or a limit of 0 is confirmed, even as they're 
 test "the worker won't start if a session could lapse within the grace period" {
   with_worker(() => {
     idle_seconds = each(149, 150)
-    timing = json.object().put("idle_seconds", idle_seconds).finish()
     since = checkpoint()
-    restart_with_setting(`"max_tickets": 4`, `"timing": ` + timing)
+    restart_with_config(Config { ..small_portal, idle_seconds })
     if idle_seconds == 150 {
       expect join("ann").status() == 200
     } else {
@@ -430,7 +429,7 @@ test "the worker won't start if a session could lapse within the grace period" {
 
 test "each service is judged by its own target" {
   with_worker(() => {
-    restart_with_setting(`600, "target_ms": 500`, `600, "target_ms": 1500`)
+    restart_with_config(small_portal.with_services([:upload], target_ms: 1500))
     services = ["identity", "form", "upload"]
     for name in services { set_peer(name, :slow(1s)) }
     wait(60s)
@@ -440,7 +439,7 @@ test "each service is judged by its own target" {
 
 test "an overload lowers the ceiling only of the service that had applicants" {
   with_worker(() => {
-    restart_with_setting(`"form": { "capacity": 20`, `"form": { "capacity": 4`)
+    restart_with_config(small_portal.with_services([:form], capacity: 4))
     _ = join("ann")
     wait(2s)
     expect reach("ann", "form") == 204
@@ -506,9 +505,7 @@ test "lowering max_tickets throws nobody out, and turns newcomers away until the
   with_config(adaptive_portal, () => {
     set_limit(0)
     for ticket in ["ann", "bob", "cy"] { _ = join(ticket) }
-    restart_with_config(
-      adaptive_portal.replace(`"step_samples"`, `"max_tickets": 2, "step_samples"`)
-    )
+    restart_with_config(Config { ..adaptive_portal, max_tickets: 2 })
     expect ["ann", "bob", "cy"].map(ticket => join(ticket).int_at("number")) == [1, 2, 3]
     expect join("dee").text_at("error") == "line_full"
 

@@ -1,15 +1,16 @@
 // Scenes in which a session falls silent, and gives up the capacity that was reserved for it.
 import tasks
 import server/scenarios { checkpoint, kill, set_peer, start, wait }
+import ./configs { Config, adaptive_portal }
 import ./scenes {
-  adaptive_portal, admitted_among, check_in, join, next_second, olga, pass_seconds, per_service,
-  reach, restart_with_config, set_limit, status, with_full_limits, with_worker,
+  admitted_among, check_in, join, next_second, olga, pass_seconds, per_service, reach,
+  restart_with_config, set_limit, status, with_full_limits, with_worker,
 }
+import ./steps { Step }
 
 with scenarios
 
-const one_identity_seat =
-  adaptive_portal.replace(`"identity": { "capacity": 100`, `"identity": { "capacity": 1`)
+const one_identity_seat = adaptive_portal.with_services([:identity], capacity: 1)
 
 // Ann is admitted at second 0, and the others wait.
 fn admit_ann_before(others: [Str]) {
@@ -88,7 +89,7 @@ test "a session that hasn't begun goes quiet too, and can still begin" {
 }
 
 test "an overload doesn't lower the ceiling of a service whose only applicant is quiet" {
-  with_full_limits(adaptive_portal.replace(`"capacity": 100`, `"capacity": 4`), () => {
+  with_full_limits(adaptive_portal.with_services(Step.all, capacity: 4), () => {
     admit_ann_before([])
     _ = join("bob")
     next_second()
@@ -112,9 +113,9 @@ test "downtime makes nobody quiet, and a restart goes by the new quiet_seconds a
     pass_seconds(5, [])
     expect sessions_and_quiet() == (1, 0)
 
-    restart_with_config(adaptive_portal.replace(`"quiet_seconds": 5`, `"quiet_seconds": 4`))
+    restart_with_config(Config { ..adaptive_portal, quiet_seconds: 4 })
     expect sessions_and_quiet() == (1, 1)
-    restart_with_config(adaptive_portal.replace(`"quiet_seconds": 5,`, ""))
+    restart_with_config(Config { ..adaptive_portal, quiet_seconds: none })
     pass_seconds(5, [])
     expect sessions_and_quiet() == (1, 0)
   })
@@ -156,9 +157,7 @@ test "the worker won't start if one late check-in could make a session quiet" {
   (seconds, is_valid) = each((0, false), (3, false), (4, true), (86_400, true), (86_401, false))
   with_worker(() => {
     since = checkpoint()
-    restart_with_config(
-      adaptive_portal.replace(`"quiet_seconds": 5`, `"quiet_seconds": ` + "{seconds}")
-    )
+    restart_with_config(Config { ..adaptive_portal, quiet_seconds: seconds })
     if is_valid {
       expect join("ann").status() == 200
     } else {

@@ -4,56 +4,24 @@ import server/scenarios {
   Reply, TestClient, as_user, peer_address, send_sigterm, set_peer, start, stored_rows, wait,
   write_file,
 }
+import ./configs { Config, short_timings, small_portal }
 import ./main
 
 pub const gateway_token = "gateway-token-0123456789"
 pub const operator_token = "operator-token-0123456789"
 
-// The upload service is the bottleneck, and bears two applicants.
-const small_portal = `
-  { "max_tickets": 4, "services": {
-    "identity": { "capacity": 20, "step_seconds": 60, "target_ms": 500 },
-    "form": { "capacity": 20, "step_seconds": 60, "target_ms": 500 },
-    "upload": { "capacity": 2, "step_seconds": 600, "target_ms": 500 }
-  } }
-  `
-
-// A portal with space for everyone, and timings that run out in seconds.
-const short_timings = `
-  { "timing": {
-    "check_in_seconds": 2, "grace_seconds": 6, "start_seconds": 4, "idle_seconds": 10,
-    "stall_seconds": 8
-  }, "services": {
-    "identity": { "capacity": 100, "step_seconds": 10, "target_ms": 500 },
-    "form": { "capacity": 100, "step_seconds": 10, "target_ms": 500 },
-    "upload": { "capacity": 100, "step_seconds": 10, "target_ms": 500 }
-  } }
-  `
-
-// A portal whose pace follows what its applicants do.
-pub const adaptive_portal = `
-  { "step_samples": 1, "timing": {
-    "quiet_seconds": 5, "check_in_seconds": 2, "grace_seconds": 6, "start_seconds": 4,
-    "idle_seconds": 30
-  }, "services": {
-    "identity": { "capacity": 100, "step_seconds": 10, "target_ms": 500 },
-    "form": { "capacity": 100, "step_seconds": 10, "target_ms": 500 },
-    "upload": { "capacity": 100, "step_seconds": 10, "target_ms": 500 }
-  } }
-  `
-
 pub fn with_worker(scene: fn()) { with_config(small_portal, scene) }
 pub fn with_short_timings(scene: fn()) { with_config(short_timings, scene) }
 
 // Begins the scene once each service's limit has reached its capacity.
-pub fn with_full_limits(config: Str, scene: fn()) {
+pub fn with_full_limits(config: Config, scene: fn()) {
   with_config(config, () => {
     wait(50500ms)
     scene()
   })
 }
 
-pub fn with_config(config: Str, scene: fn()) {
+pub fn with_config(config: Config, scene: fn()) {
   before_starting(config, scene: () => {
     start([])
     scene()
@@ -61,7 +29,7 @@ pub fn with_config(config: Str, scene: fn()) {
 }
 
 // The scene has to start the worker itself. `unset` names a variable to leave out.
-pub fn before_starting(config: Str, unset: Str? = none, scene: fn()) {
+pub fn before_starting(config: Config, unset: Str? = none, scene: fn()) {
   variables: List<(Str, Text)> = [
     ("GATEWAY_TOKENS", "gateway:{gateway_token}"),
     ("OPERATOR_TOKENS", "olga:{operator_token}"),
@@ -75,7 +43,13 @@ pub fn before_starting(config: Str, unset: Str? = none, scene: fn()) {
     if name != unset { settings.push("{name}={value}") }
   }
 
-  scenarios.run(main.main, autostart: false, settings, files: [("config.json", config)], scene)
+  scenarios.run(
+    main.main,
+    autostart: false,
+    settings,
+    files: [("config.json", config.file_text())],
+    scene,
+  )
 }
 
 pub fn olga() -> TestClient {
@@ -147,13 +121,8 @@ pub fn admitted_among(tickets: [Str]) -> Text {
   tickets.filter(ticket => check_in(ticket).text_at("state") == "admitted").join(" ")
 }
 
-// Restarts the worker with one part of its config file replaced.
-pub fn restart_with_setting(usual: Str, replacement: Str) {
-  restart_with_config(small_portal.replace(usual, replacement))
-}
-
-pub fn restart_with_config(config: Str) {
+pub fn restart_with_config(config: Config) {
   send_sigterm()
-  write_file("config.json", config)
+  write_file("config.json", config.file_text())
   start([])
 }
