@@ -2,7 +2,7 @@
 import server/scenarios { wait }
 import ./configs { Config, ServiceConfig, adaptive_portal }
 import ./scenes {
-  check_in, join, next_second, pass_seconds, reach, set_limit, status, with_config,
+  begin, check_in, join, next_second, pass_seconds, reach, set_limit, status, with_config,
   with_full_limits,
 }
 import ./steps { PerStep }
@@ -55,9 +55,8 @@ test "limits that are still climbing delay nobody who'll fit for longer than the
 test "quiet sessions still take up the operator's seats in an estimate" {
   with_full_limits(adaptive_portal, () => {
     set_limit(2)
-    for ticket in ["ann", "bob"] { _ = join(ticket) }
-    next_second()
-    for ticket in ["ann", "bob"] { expect reach(ticket, "form") == 204 }
+    begin("ann", ahead_of: ["bob"])
+    expect reach("bob", "form") == 204
     for ticket in ["cy", "dee"] { _ = join(ticket) }
     pass_seconds(7, ["cy", "dee"])
     expect status().int_at("quiet") == 2 and status().int_at("waiting") == 2

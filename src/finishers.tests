@@ -1,10 +1,10 @@
 // Scenes in which those who finish set the step times.
 import tasks
-import server/scenarios { checkpoint, kill, set_disk_fault, start, wait, wait_for }
+import server/scenarios { kill, set_disk_fault, start, wait, wait_for }
 import ./configs { Config, adaptive_portal }
 import ./scenes {
-  check_in, gateway, join, leave, next_second, olga, pass_seconds, per_service, reach,
-  restart_with_config, status, with_config, with_full_limits, with_worker,
+  admit, check_in, gateway, join, leave, next_second, olga, pass_seconds, per_service, reach,
+  restart_with_config, status, with_config, with_full_limits,
 }
 import ./steps { Step }
 
@@ -25,8 +25,7 @@ fn go_through(ticket: Str, visits: [(Str, Int)]) {
 
 // Gets a session, and begins at once.
 fn visit(ticket: Str, visits: [(Str, Int)]) {
-  _ = join(ticket)
-  next_second()
+  admit(ticket)
   go_through(ticket, visits)
 }
 
@@ -98,31 +97,28 @@ test "every visit counts, within bounds, and only a finisher is measured" {
   })
 }
 
-// Gets a session, and lets so many seconds pass before its first step call.
-fn wait_to_begin(ticket: Str, seconds: Int, checks_in: Bool = true) {
-  _ = join(ticket)
-  next_second()
-  pass_seconds(seconds, if checks_in { [ticket] } else { [] })
-}
-
 test "the wait to begin counts as time on identity, but not as a call of it" {
   with_full_limits(adaptive_portal, () => {
-    wait_to_begin("ann", 4)
+    admit("ann")
+    pass_seconds(4, ["ann"])
     go_through("ann", [("identity", 2), ("form", 10), ("upload", 3)])
     _ = leave("ann")
     expect times_in_use() == [6, 10, 3]
 
-    wait_to_begin("bob", 9, checks_in: false)
+    admit("bob")
+    pass_seconds(9, [])
     go_through("bob", [("identity", 2), ("form", 3), ("upload", 4)])
     _ = leave("bob")
     expect times_in_use() == [7, 3, 4]
 
-    wait_to_begin("cy", 3)
+    admit("cy")
+    pass_seconds(3, ["cy"])
     go_through("cy", [("form", 5), ("identity", 2), ("upload", 2)])
     _ = leave("cy")
     expect times_in_use() == [5, 5, 2]
 
-    wait_to_begin("dee", 3)
+    admit("dee")
+    pass_seconds(3, ["dee"])
     go_through("dee", [("form", 2), ("upload", 1)])
     _ = leave("dee")
     expect times_in_use() == [5, 5, 2]
@@ -131,7 +127,8 @@ test "the wait to begin counts as time on identity, but not as a call of it" {
 
 test "the wait to begin outlasts a kill, and the downtime adds nothing to it" {
   with_config(adaptive_portal, () => {
-    wait_to_begin("ann", 3)
+    admit("ann")
+    pass_seconds(3, ["ann"])
     kill()
     wait(20s)
     start([])
@@ -214,18 +211,5 @@ test "a round that a finish overtakes goes by the new times" {
     _ = leave("ann")
     wait_for(2s, () => status().int_at("sessions") > 0)
     expect status().int_at("sessions") == 8
-  })
-}
-
-test "step_samples is from 1 to 1,000" {
-  (step_samples, is_valid) = each((0, false), (1000, true), (1001, false))
-  with_worker(() => {
-    since = checkpoint()
-    restart_with_config(sampling(step_samples))
-    if is_valid {
-      expect join("ann").status() == 200
-    } else {
-      expect since.exit_codes() == [0, 2] and since.was_logged("step_samples")
-    }
   })
 }

@@ -1,10 +1,8 @@
 // Scenes about what `GET /healthz` says.
-import server/scenarios { DiskFault, anonymous, consistently, set_disk_fault, set_peer, wait }
-import ./scenes { check_in, join, olga, reach, set_limit, with_short_timings }
+import server/scenarios { DiskFault, consistently, set_disk_fault, set_peer, wait }
+import ./scenes { check_in, healthz, join, olga, reach, set_limit, with_short_timings }
 
 with scenarios
-
-fn healthz() -> Int { anonymous().get("/healthz").status() }
 
 test "the worker is unhealthy while check-ins can't be saved, and they cost nobody their place" {
   with_short_timings(() => {

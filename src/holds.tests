@@ -3,8 +3,8 @@ import tasks
 import server/scenarios { Reply, kill, power_loss, start, wait }
 import ./configs { Config, adaptive_portal }
 import ./scenes {
-  admitted_among, check_in, gateway, join, leave, next_second, olga, pass_seconds, per_service,
-  reach, restart_with_config, set_limit, status, with_config, with_short_timings,
+  admitted_among, begin, check_in, gateway, join, leave, next_second, olga, pass_seconds,
+  per_service, reach, restart_with_config, set_limit, status, with_config, with_short_timings,
 }
 
 with scenarios
@@ -16,17 +16,9 @@ fn check_in_with(ticket: Str, query: Str) -> Reply {
 fn ask(ticket: Str, seconds: Int) -> Reply { check_in_with(ticket, "back_in_seconds={seconds}") }
 fn told(reply: Reply) -> Int { reply.int_at("expires_in_seconds") }
 
-// Ann calls her first step at second 0. The others joined after her.
-fn begin(step: Str = "form", others: [Str] = []) {
-  _ = join("ann")
-  for ticket in others { _ = join(ticket) }
-  next_second()
-  expect reach("ann", step) == 204
-}
-
 // Ann begins, and asks for 60 at second 2.
 fn begin_and_ask(others: [Str] = []) {
-  begin(others: others)
+  begin("ann", ahead_of: others)
   pass_seconds(2, others)
   reply = ask("ann", 60)
   expect reply.text_at("state") == "admitted" and told(reply) == 60
@@ -48,7 +40,7 @@ test "a session is held until the second that was asked for, and no longer" {
 
 test "asking for less than a plain check-in gives costs nothing" {
   with_config(adaptive_portal, () => {
-    begin()
+    begin("ann")
     pass_seconds(2, [])
     expect told(ask("ann", 10)) == 30
     next_second()
@@ -125,7 +117,7 @@ test "a hold outlasts a restart, and the downtime takes nothing from it" {
 test "anything but a whole number from 1 to 3,600 is refused, and changes nothing" {
   asks_again = each(false, true)
   with_config(adaptive_portal, () => {
-    begin()
+    begin("ann")
     pass_seconds(2, [])
     for value in ["0", "3601", "-5", "1.5", "soon", ""] {
       expect check_in_with("ann", "back_in_seconds={value}").status() == 400
@@ -145,7 +137,7 @@ test "anything but a whole number from 1 to 3,600 is refused, and changes nothin
 
 test "a hold adds no more to a step's time than any other silence" {
   with_config(adaptive_portal, () => {
-    begin("identity")
+    begin("ann", "identity")
     pass_seconds(2, [])
     expect reach("ann", "form") == 204
     next_second()
@@ -163,7 +155,7 @@ test "a hold adds no more to a step's time than any other silence" {
 test "a tab that keeps asking runs out when any forgotten tab would, and is told so" {
   with_short_timings(() => {
     set_limit(1)
-    begin(others: ["bob"])
+    begin("ann", ahead_of: ["bob"])
     for second in 1..=18 {
       next_second()
       expect told(ask("ann", 3600)) == 18 - second and admitted_among(["bob"]) == ""
@@ -176,7 +168,7 @@ test "a tab that keeps asking runs out when any forgotten tab would, and is told
 
 test "after stall_seconds, a hold is still granted up to that bound, which a step call moves" {
   with_short_timings(() => {
-    begin()
+    begin("ann")
     pass_seconds(9, [])
     expect told(check_in("ann")) == 1
     expect told(ask("ann", 5)) == 5 and told(ask("ann", 15)) == 9
@@ -212,7 +204,7 @@ test "a pause takes nothing from a hold, and a refused value neither ends it nor
 test "no other route reads back_in_seconds" {
   query = "back_in_seconds={each("60", "soon")}"
   with_config(adaptive_portal, () => {
-    begin()
+    begin("ann")
     expect told(gateway().put("/tickets/ann?{query}", "")) == 30
     expect gateway().post("/tickets/ann/steps/form?{query}", "").status() == 204
     expect told(check_in("ann")) == 30
@@ -222,7 +214,7 @@ test "no other route reads back_in_seconds" {
 
 test "a check-in ignores the rest of its query, and refuses two values" {
   with_config(adaptive_portal, () => {
-    begin()
+    begin("ann")
     for query in ["", "x=1&x=2", "x=%ff"] { expect told(check_in_with("ann", query)) == 30 }
     expect check_in_with("ann", "back_in_seconds=50&back_in_seconds=60").status() == 400
     expect told(check_in_with("ann", "x=1&back_in_seconds=40")) == 40
@@ -238,7 +230,7 @@ test "a held session can still be left" {
 
 test "when several tabs ask at once, the longest hold wins, and a neighbor gets none of it" {
   with_config(adaptive_portal, () => {
-    begin(others: ["bob"])
+    begin("ann", ahead_of: ["bob"])
     expect reach("bob", "form") == 204
     _ = simulate(only: [], () => tasks.map_index(4, at => match at {
       0 => ask("ann", 600)
@@ -253,7 +245,7 @@ test "when several tabs ask at once, the longest hold wins, and a neighbor gets 
 
 test "a hold that was confirmed is kept, whatever fails" {
   with_config(adaptive_portal, () => {
-    begin()
+    begin("ann")
     reply = simulate(() => ask("ann", 3600))
     power_loss()
     start([])

@@ -1,13 +1,13 @@
 import tasks
 import server/scenarios {
-  Behavior, peer_address, set_peer_behavior, anonymous, checkpoint, move_clock, power_loss,
-  send_sigterm, set_disk_fault, set_peer, start, wait,
+  Behavior, anonymous, checkpoint, move_clock, peer_address, power_loss, send_sigterm,
+  set_disk_fault, set_peer, set_peer_behavior, start, wait,
 }
 import ./configs { Config, adaptive_portal, small_portal }
 import ./scenes {
-  before_starting, gateway_token, operator_token, pass_seconds, restart_with_config, set_limit,
-  with_config, admitted_among, check_in, gateway, join, leave, olga, open_portal, reach, status,
-  stay, with_portal_down, with_worker,
+  admitted_among, before_starting, check_in, gateway, gateway_token, healthz, join, leave, olga,
+  open_portal, operator_token, pass_seconds, per_service, reach, restart_with_config, set_limit,
+  status, stay, with_config, with_portal_down, with_worker,
 }
 
 with scenarios
@@ -185,7 +185,7 @@ test "a brief disconnection is forgiven just after learning of a session, too" {
 
     // Keeping a session isn't a new admission, so the operator's controls don't stop it.
     if each(false, true) {
-      expect olga().put("/limit", `{"max_sessions":0}`).status() == 204
+      set_limit(0)
       expect olga().put("/drain", "").status() == 204
     }
 
@@ -237,7 +237,7 @@ test "lowering the limit throws nobody out, and holds back the line until it's l
     for ticket in ["ann", "bo"] { expect reach(ticket, "form") == 204 }
 
     expect olga().put("/limit", `{"max_sessions":-1}`).status() == 400
-    expect olga().put("/limit", each(`{"max_sessions":0}`, `{"max_sessions":1}`)).status() == 204
+    set_limit(each(0, 1))
     wait(5s)
     expect admitted_among(everyone) == "ann bo"
 
@@ -284,9 +284,7 @@ test "the status shows the line, and each service's load and forecast" {
     seen = status()
     expect seen.text_at("line") == "open"
     expect ["waiting", "away", "sessions"].map(name => seen.int_at(name)) == [1, 1, 2]
-    services = ["identity", "form", "upload"]
-    expect services.map(name => seen.int_at("services.{name}.load")) == [1, 1, 0]
-    expect services.map(name => seen.int_at("services.{name}.forecast")) == [1, 1, 2]
+    expect per_service("load") == [1, 1, 0] and per_service("forecast") == [1, 1, 2]
   })
 }
 
@@ -323,7 +321,7 @@ test "a full line turns away newcomers, but not those who reconnect" {
 
 test "the operator's limit outlasts a restart, and so does lifting it" {
   with_worker(() => {
-    expect olga().put("/limit", `{"max_sessions":1}`).status() == 204
+    set_limit(1)
     if each(true, false) { power_loss() } else { send_sigterm() }
     start([])
     for ticket in everyone { _ = join(ticket) }
@@ -359,7 +357,7 @@ test "someone who is applying outlasts a limit of 0, a drain, an outage and down
     _ = join("ann")
     wait(2s)
     expect reach("ann", "form") == 204
-    expect olga().put("/limit", `{"max_sessions":0}`).status() == 204
+    set_limit(0)
     expect olga().put("/drain", "").status() == 204
     set_peer("form", :down)
     power_loss()
@@ -392,7 +390,7 @@ test "someone who is away loses no grace while the disk won't take their reconne
 }
 
 test "nobody gets in once a drain or a limit of 0 is confirmed, even as they're joining" {
-  (path, body) = each(("/drain", ""), ("/limit", `{"max_sessions":0}`))
+  is_drain = each(true, false)
   with_worker(() => {
     (_, sessions) = simulate(
       only: [],
@@ -403,7 +401,7 @@ test "nobody gets in once a drain or a limit of 0 is confirmed, even as they're 
         }),
         () => {
           wait(1s)
-          expect olga().put(path, body).status() == 204
+          if is_drain { expect olga().put("/drain", "").status() == 204 } else { set_limit(0) }
           status().int_at("sessions")
         },
       ),
@@ -414,26 +412,12 @@ test "nobody gets in once a drain or a limit of 0 is confirmed, even as they're 
   })
 }
 
-test "the worker won't start if a session could lapse within the grace period" {
-  with_worker(() => {
-    idle_seconds = each(149, 150)
-    since = checkpoint()
-    restart_with_config(Config { ..small_portal, idle_seconds })
-    if idle_seconds == 150 {
-      expect join("ann").status() == 200
-    } else {
-      expect since.exit_codes() == [0, 2] and since.was_logged("idle_seconds must cover")
-    }
-  })
-}
-
 test "each service is judged by its own target" {
   with_worker(() => {
     restart_with_config(small_portal.with_services([:upload], target_ms: 1500))
-    services = ["identity", "form", "upload"]
-    for name in services { set_peer(name, :slow(1s)) }
+    for name in ["identity", "form", "upload"] { set_peer(name, :slow(1s)) }
     wait(60s)
-    expect services.map(name => status().int_at("services.{name}.limit")) == [1, 1, 2]
+    expect per_service("limit") == [1, 1, 2]
   })
 }
 
@@ -448,7 +432,7 @@ test "an overload lowers the ceiling only of the service that had applicants" {
     wait(45s)
     for name in services { set_peer(name, :ok) }
     wait(120s)
-    expect services.map(name => status().int_at("services.{name}.limit")) == [20, 2]
+    expect per_service("limit")[..2] == [20, 2]
   })
 }
 
@@ -488,7 +472,7 @@ test "a probe that's redirected has failed, even if the other page answers" {
 
     ann = check_in("ann")
     expect ann.text_at("state") == "waiting" and ann.json_at("estimate_seconds") == "null"
-    expect anonymous().get("/healthz").status() == 200
+    expect healthz() == 200
   })
 }
 
@@ -534,4 +518,32 @@ test "the operator's limit is a whole number up to 10,000,000" {
       expect status().int_at("max_sessions") == 10_000_000
     }
   })
+}
+
+// A restart with this config has to work if it's valid, and otherwise exit with 2 and complain.
+fn expect_restart(config: Config, is_valid: Bool, complaint: Str) {
+  with_worker(() => {
+    since = checkpoint()
+    restart_with_config(config)
+    if is_valid {
+      expect join("ann").status() == 200
+    } else {
+      expect since.exit_codes() == [0, 2] and since.was_logged(complaint)
+    }
+  })
+}
+
+test "the worker won't start if a session could lapse within the grace period" {
+  (idle_seconds, is_valid) = each((149, false), (150, true))
+  expect_restart(Config { ..small_portal, idle_seconds }, is_valid, "idle_seconds must cover")
+}
+
+test "the worker won't start if one late check-in could make a session quiet" {
+  (seconds, is_valid) = each((0, false), (3, false), (4, true), (86_400, true), (86_401, false))
+  expect_restart(Config { ..adaptive_portal, quiet_seconds: seconds }, is_valid, "quiet_seconds")
+}
+
+test "step_samples is from 1 to 1,000" {
+  (step_samples, is_valid) = each((0, false), (1000, true), (1001, false))
+  expect_restart(Config { ..adaptive_portal, step_samples }, is_valid, "step_samples")
 }

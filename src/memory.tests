@@ -1,14 +1,11 @@
 // In these scenes, memory is so full that the store refuses every change that adds data.
 import runtime
-import server/scenarios { anonymous, wait }
+import server/scenarios { wait }
 import ./scenes {
-  admitted_among, check_in, gateway, join, leave, pass_seconds, reach, set_limit,
-  with_short_timings,
+  admitted_among, check_in, healthz, join, pass_seconds, reach, set_limit, with_short_timings,
 }
 
 with scenarios
-
-fn healthz() -> Int { anonymous().get("/healthz").status() }
 
 test "the worker is unhealthy while memory keeps it from admitting anyone" {
   with_short_timings(() => {

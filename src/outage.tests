@@ -2,7 +2,7 @@
 import tasks
 import server/scenarios { anonymous, kill, move_clock, set_disk_fault, start, stored_rows, wait }
 import ./scenes {
-  admitted_among, check_in, gateway, join, leave, olga, reach, set_limit, status,
+  admitted_among, check_in, gateway, healthz, join, olga, reach, set_limit, status,
   with_short_timings,
 }
 
@@ -87,7 +87,7 @@ fn make_noise(noise: Noise) {
   match noise {
     :hour_passes => wait(1h, jumps: 5)
     :date_changes => move_clock(-24h)
-    :health_is_checked => expect anonymous().get("/healthz").status() == 200
+    :health_is_checked => expect healthz() == 200
     :limit_is_lifted => expect olga().delete("/limit").status() == 204
     :drain_comes_and_goes => {
       expect olga().put("/drain", "").status() == 204 and olga().delete("/drain").status() == 204

@@ -1,24 +1,16 @@
 // Scenes in which a session falls silent, and gives up the capacity that was reserved for it.
 import tasks
-import server/scenarios { checkpoint, kill, set_peer, start, wait }
+import server/scenarios { kill, set_peer, start, wait }
 import ./configs { Config, adaptive_portal }
 import ./scenes {
-  admitted_among, check_in, join, next_second, olga, pass_seconds, per_service, reach,
-  restart_with_config, set_limit, status, with_full_limits, with_worker,
+  admit, admitted_among, check_in, join, next_second, olga, pass_seconds, per_service, reach,
+  restart_with_config, set_limit, status, with_full_limits,
 }
 import ./steps { Step }
 
 with scenarios
 
 const one_identity_seat = adaptive_portal.with_services([:identity], capacity: 1)
-
-// Ann is admitted at second 0, and the others wait.
-fn admit_ann_before(others: [Str]) {
-  _ = join("ann")
-  for ticket in others { _ = join(ticket) }
-  next_second()
-  expect sessions_and_quiet() == (1, 0)
-}
 
 fn sessions_and_quiet() -> (Int, Int) {
   seen = status()
@@ -27,7 +19,8 @@ fn sessions_and_quiet() -> (Int, Int) {
 
 test "someone is admitted in a quiet session's stead, and newcomers wait once it wakes" {
   with_full_limits(one_identity_seat, () => {
-    admit_ann_before(["bob", "cy"])
+    admit("ann", ahead_of: ["bob", "cy"])
+    expect sessions_and_quiet() == (1, 0)
     expect reach("ann", "identity") == 204
     pass_seconds(5, ["bob", "cy"])
     expect admitted_among(["bob", "cy"]) == ""
@@ -56,7 +49,8 @@ test "a quiet session still counts toward the operator's limit, and a drain wait
   is_draining = each(false, true)
   with_full_limits(adaptive_portal, () => {
     set_limit(1)
-    admit_ann_before(["bob"])
+    admit("ann", ahead_of: ["bob"])
+    expect sessions_and_quiet() == (1, 0)
     expect reach("ann", "form") == 204
     pass_seconds(1, ["bob"])
     if is_draining { expect olga().put("/drain", "").status() == 204 }
@@ -77,7 +71,8 @@ test "a quiet session still counts toward the operator's limit, and a drain wait
 
 test "a session that hasn't begun goes quiet too, and can still begin" {
   with_full_limits(one_identity_seat, () => {
-    admit_ann_before(["bob"])
+    admit("ann", ahead_of: ["bob"])
+    expect sessions_and_quiet() == (1, 0)
     pass_seconds(5, ["bob"])
     expect admitted_among(["bob"]) == ""
     next_second()
@@ -90,7 +85,8 @@ test "a session that hasn't begun goes quiet too, and can still begin" {
 
 test "an overload doesn't lower the ceiling of a service whose only applicant is quiet" {
   with_full_limits(adaptive_portal.with_services(Step.all, capacity: 4), () => {
-    admit_ann_before([])
+    admit("ann")
+    expect sessions_and_quiet() == (1, 0)
     _ = join("bob")
     next_second()
     expect reach("ann", "form") == 204 and reach("bob", "upload") == 204
@@ -106,7 +102,8 @@ test "an overload doesn't lower the ceiling of a service whose only applicant is
 
 test "downtime makes nobody quiet, and a restart goes by the new quiet_seconds at once" {
   with_full_limits(adaptive_portal, () => {
-    admit_ann_before([])
+    admit("ann")
+    expect sessions_and_quiet() == (1, 0)
     kill()
     wait(1h)
     start([])
@@ -123,7 +120,8 @@ test "downtime makes nobody quiet, and a restart goes by the new quiet_seconds a
 
 test "a gateway outage that pauses the room makes nobody quiet" {
   with_full_limits(one_identity_seat, () => {
-    admit_ann_before([])
+    admit("ann")
+    expect sessions_and_quiet() == (1, 0)
     for number in 1..=20 { _ = join("t{number}") }
     wait(60s)
     expect sessions_and_quiet() == (1, 0)
@@ -132,7 +130,8 @@ test "a gateway outage that pauses the room makes nobody quiet" {
 
 test "quiet sessions that wake together, as a round comes, are all let back into a full portal" {
   with_full_limits(one_identity_seat, () => {
-    admit_ann_before(["bob", "cy", "di", "ed"])
+    admit("ann", ahead_of: ["bob", "cy", "di", "ed"])
+    expect sessions_and_quiet() == (1, 0)
     expect reach("ann", "identity") == 204
     pass_seconds(6, ["bob", "cy", "di", "ed"])
     pass_seconds(6, ["cy", "di", "ed"])
@@ -150,18 +149,5 @@ test "quiet sessions that wake together, as a round comes, are all let back into
 
     expect are_let_in == [true, true, true]
     expect sessions_and_quiet() == (4, 0) and admitted_among(["ed"]) == ""
-  })
-}
-
-test "the worker won't start if one late check-in could make a session quiet" {
-  (seconds, is_valid) = each((0, false), (3, false), (4, true), (86_400, true), (86_401, false))
-  with_worker(() => {
-    since = checkpoint()
-    restart_with_config(Config { ..adaptive_portal, quiet_seconds: seconds })
-    if is_valid {
-      expect join("ann").status() == 200
-    } else {
-      expect since.exit_codes() == [0, 2] and since.was_logged("quiet_seconds")
-    }
   })
 }

@@ -1,8 +1,8 @@
 // Helpers that run the real main on a simulated network, disk and clock.
 import json
 import server/scenarios {
-  Reply, TestClient, as_user, peer_address, send_sigterm, set_peer, start, stored_rows, wait,
-  write_file,
+  Reply, TestClient, anonymous, as_user, peer_address, send_sigterm, set_peer, start, stored_rows,
+  wait, write_file,
 }
 import ./configs { Config, short_timings, small_portal }
 import ./main
@@ -57,6 +57,7 @@ pub fn olga() -> TestClient {
 }
 
 pub fn status() -> Reply { olga().get("/status") }
+pub fn healthz() -> Int { anonymous().get("/healthz").status() }
 
 // Returns one field of each service's status, for identity, form and upload.
 pub fn per_service(field: Str) -> List<Int> {
@@ -114,6 +115,19 @@ pub fn open_portal() { set_peer("upload", :ok) }
 
 pub fn reach(ticket: Str, step: Str) -> Int {
   gateway().post("/tickets/{ticket}/steps/{step}", "").status()
+}
+
+// The ticket joins, with the others behind it, and the next round admits it. That's its second 0.
+pub fn admit(ticket: Str, ahead_of: [Str] = []) {
+  _ = join(ticket)
+  for other in ahead_of { _ = join(other) }
+  next_second()
+}
+
+// The same, and it calls its first step at once.
+pub fn begin(ticket: Str, step: Str = "form", ahead_of: [Str] = []) {
+  admit(ticket, ahead_of)
+  expect reach(ticket, step) == 204
 }
 
 // Checks these tickets in, and returns the ones that have sessions, as in "ann bo".

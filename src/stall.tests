@@ -1,23 +1,16 @@
 // Scenes in which a tab goes on checking in after its applicant has stopped doing anything.
 import server/scenarios { Reply }
 import ./scenes {
-  admitted_among, check_in, join, next_second, reach, set_limit, with_short_timings,
+  admitted_among, begin, check_in, join, next_second, reach, set_limit, with_short_timings,
 }
 
 with scenarios
 
-// Ann has the only session and begins it at second 0, and Bob waits.
-fn begin_with_bob_waiting() {
-  set_limit(1)
-  for ticket in ["ann", "bob"] { _ = join(ticket) }
-  next_second()
-  expect reach("ann", "form") == 204
-}
-
 test "a forgotten tab runs out, and its session goes to the next in line" {
   joins_again = each(false, true)
   with_short_timings(() => {
-    begin_with_bob_waiting()
+    set_limit(1)
+    begin("ann", ahead_of: ["bob"])
     var told: List<Reply> = []
     for _ in 1..=18 {
       next_second()
@@ -34,7 +27,8 @@ test "a forgotten tab runs out, and its session goes to the next in line" {
 
 test "every step call starts the count again, even for the same step" {
   with_short_timings(() => {
-    begin_with_bob_waiting()
+    set_limit(1)
+    begin("ann", ahead_of: ["bob"])
     for second in 1..=60 {
       next_second()
       if second is 16 | 32 | 48 { expect reach("ann", "form") == 204 }
