@@ -1,9 +1,11 @@
-// Scenes about which trouble lowers a service's ceiling.
+// Scenes about which trouble lowers a service's ceiling. gauge.tests has the arithmetic.
 import server/scenarios { set_peer, wait, wait_for }
-import ./configs { adaptive_portal }
+import ./configs { adaptive_portal, small_portal }
 import ./scenes {
-  admitted_among, check_in, join, next_second, per_service, reach, with_full_limits,
+  admit, admitted_among, join, next_second, pass_seconds, per_service, reach, restart_with_config,
+  status, with_full_limits, with_worker,
 }
+import ./steps { Step }
 
 with scenarios
 
@@ -36,5 +38,37 @@ test "an outage lowers the ceiling only if the service was a quarter full" {
     for ticket in tickets { expect reach(ticket, "upload") == 204 }
     wait(100s)
     expect upload_limit() == limit
+  })
+}
+
+test "an overload lowers the ceiling only of the service that had applicants" {
+  with_worker(() => {
+    restart_with_config(small_portal.with_services([:form], capacity: 4))
+    _ = join("ann")
+    wait(2s)
+    expect reach("ann", "form") == 204
+    services = ["identity", "form"]
+    for name in services { set_peer(name, :slow(1s)) }
+    wait(45s)
+    for name in services { set_peer(name, :ok) }
+    wait(120s)
+    expect per_service("limit")[..2] == [20, 2]
+  })
+}
+
+test "an overload doesn't lower the ceiling of a service whose only applicant is quiet" {
+  with_full_limits(adaptive_portal.with_services(Step.all, capacity: 4), () => {
+    admit("ann")
+    expect status().int_at("sessions") == 1 and status().int_at("quiet") == 0
+    _ = join("bob")
+    next_second()
+    expect reach("ann", "form") == 204 and reach("bob", "upload") == 204
+    pass_seconds(6, ["bob"])
+
+    for name in ["form", "upload"] { set_peer(name, :slow(1s)) }
+    pass_seconds(45, ["bob"])
+    for name in ["form", "upload"] { set_peer(name, :ok) }
+    wait(120s)
+    expect per_service("limit") == [4, 4, 2]
   })
 }

@@ -1,13 +1,32 @@
-// Scenes about the estimates that people are given while there's room for them.
-import server/scenarios { wait }
+// Scenes about the estimates that people are given.
+import server/scenarios { set_peer, wait }
 import ./configs { Config, ServiceConfig, adaptive_portal }
 import ./scenes {
-  begin, check_in, join, next_second, pass_seconds, reach, set_limit, status, with_config,
-  with_full_limits,
+  begin, check_in, join, next_second, olga, pass_seconds, reach, set_limit, status, with_config,
+  with_full_limits, with_worker,
 }
 import ./steps { PerStep }
 
 with scenarios
+
+test "those waiting get estimates, unless nobody is being admitted" {
+  with_worker(() => {
+    wait(1s)
+    expect join("ann").int_at("check_in_seconds") == 1
+    expect join("bo").int_at("estimate_seconds") == 1
+    for ticket in ["cy", "di"] { _ = join(ticket) }
+    wait(2s)
+    expect check_in("cy").int_at("estimate_seconds") == 300
+    expect check_in("di").int_at("estimate_seconds") == 600
+    expect check_in("di").int_at("check_in_seconds") == 15
+
+    is_drained = each(false, true)
+    if is_drained { _ = olga().put("/drain", "") } else { set_peer("form", :down) }
+    wait(6s)
+    expect check_in("di").json_at("estimate_seconds") == "null"
+    expect check_in("di").json_at("is_draining") == "{is_drained}"
+  })
+}
 
 test "the operator's limit delays only those beyond its free seats" {
   config = adaptive_portal

@@ -1,12 +1,11 @@
 // Scenes in which a session falls silent, and gives up the capacity that was reserved for it.
 import tasks
-import server/scenarios { kill, set_peer, start, wait }
+import server/scenarios { kill, start, wait }
 import ./configs { Config, adaptive_portal }
 import ./scenes {
   admit, admitted_among, check_in, join, next_second, olga, pass_seconds, per_service, reach,
   restart_with_config, set_limit, status, with_full_limits,
 }
-import ./steps { Step }
 
 with scenarios
 
@@ -80,23 +79,6 @@ test "a session that hasn't begun goes quiet too, and can still begin" {
 
     pass_seconds(3, ["bob"])
     expect reach("ann", "identity") == 204 and sessions_and_quiet() == (2, 0)
-  })
-}
-
-test "an overload doesn't lower the ceiling of a service whose only applicant is quiet" {
-  with_full_limits(adaptive_portal.with_services(Step.all, capacity: 4), () => {
-    admit("ann")
-    expect sessions_and_quiet() == (1, 0)
-    _ = join("bob")
-    next_second()
-    expect reach("ann", "form") == 204 and reach("bob", "upload") == 204
-    pass_seconds(6, ["bob"])
-
-    for name in ["form", "upload"] { set_peer(name, :slow(1s)) }
-    pass_seconds(45, ["bob"])
-    for name in ["form", "upload"] { set_peer(name, :ok) }
-    wait(120s)
-    expect per_service("limit") == [4, 4, 2]
   })
 }
 

@@ -10,6 +10,9 @@ import ./main
 pub const gateway_token = "gateway-token-0123456789"
 pub const operator_token = "operator-token-0123456789"
 
+// As many as `small_portal` lets join.
+pub const everyone: [Str] = ["ann", "bo", "cy", "di"]
+
 pub fn with_worker(scene: fn()) { with_config(small_portal, scene) }
 pub fn with_short_timings(scene: fn()) { with_config(short_timings, scene) }
 
