@@ -2,7 +2,7 @@
 import json { Json }
 import ./units { Headcount, Seconds }
 
-type Capacity = Headcount where it >= 1
+pub type Capacity = Headcount where it >= 1
 type Milliseconds = Int where 1 <= it <= 60_000
 
 // What the operator tells us about a service.

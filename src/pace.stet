@@ -1,5 +1,5 @@
 // Predicts the load on each service, and from that how many more applicants the portal can take.
-import ./gauge { Gauge, Service }
+import ./gauge { Capacity, Gauge, Service }
 import ./steps { PerStep, Step, per_step }
 import ./units { Headcount, Seconds }
 
@@ -10,7 +10,7 @@ pub fn session_count(load: Load) -> Int { load.identity + load.form + load.uploa
 
 pub data Pace {
   limits: PerStep<Headcount>,      // how many applicants each service can bear at once, for now
-  ceilings: PerStep<Headcount>,    // what the limits return to once any trouble has passed
+  ceilings: PerStep<Capacity>,     // what the limits return to once any trouble has passed
   step_seconds: PerStep<Seconds>,  // how long an applicant typically spends on each step
   recovery_seconds: Size = 0,      // how long good probes need to bring every limit to its ceiling
 }
@@ -29,7 +29,7 @@ pub fn Pace.of(
   recovery = per_step(step => gauges.at(step).recovery_seconds(services.at(step)))
   Pace {
     limits: per_step(step => gauges.at(step).usable_limit()),
-    ceilings: per_step(step => Headcount(gauges.at(step).ceiling)),
+    ceilings: per_step(step => gauges.at(step).ceiling),
     step_seconds,
     recovery_seconds: max(recovery.identity, max(recovery.form, recovery.upload)),
   }
@@ -130,34 +130,4 @@ pub fn Pace.openings(self, load: Load, wanted: Size) -> Size {
   }
 
   fewest
-}
-
-// Returns how long the services hold up the last of these `people`, or none if one lets nobody in.
-pub fn Pace.services_delay(self, load: Load, people: Size) -> Int? {
-  if Step.all.any(step => @limits.at(step) == 0) { return none }
-  if @can_bear(load, people) { return 0 }
-
-  recovered = Pace { ..self, limits: @ceilings }
-  left_over = people - recovered.openings(load, people)
-  min(try @seconds_to_admit(people), @recovery_seconds + try @seconds_to_admit(left_over))
-}
-
-// The same for the operator's limit, which only holds up those beyond its free seats.
-pub fn Pace.limit_delay(self, limit: Headcount, people_beyond: Size) -> Int? {
-  turnover_seconds(people_beyond, limit, Step.all.sum(step => Int(@step_seconds.at(step))))
-}
-
-// Returns how long it takes a full portal to admit this many people, at the rate of its tightest
-// ceiling, since the limits swing too much to plan by.
-fn Pace.seconds_to_admit(self, people: Size) -> Int? {
-  var slowest = 0
-  for step in Step.all {
-    slowest = max(slowest, try turnover_seconds(people, @ceilings.at(step), @step_seconds.at(step)))
-  }
-
-  slowest
-}
-
-fn turnover_seconds(people: Size, seats: Headcount, seconds_each: Int) -> Int? {
-  if seats == 0 { none } else { (people * seconds_each).ceil_div(seats) }
 }

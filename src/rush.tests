@@ -1,6 +1,7 @@
 // Plays out an opening day second by second, to see whether the forecast, the gauges and the
 // estimates work together. A service turns slow once it has more applicants than it really bears.
 import random
+import ./estimates
 import ./gauge { Gauge, Service }
 import ./pace { Pace }
 import ./room { Room }
@@ -98,8 +99,8 @@ fn Rush.act(edit self, at: Size, current: Pace) {
         person.acts_at += @takes_to_begin
       } else {
         ahead = @hall.count_ahead(applicant)
-        estimate =
-          @hall.estimate_seconds(ahead, current, @timing) else panic("every service answers")
+        estimate = estimates.seconds_to_wait(@hall, ahead, current, @timing)
+          else panic("every service answers")
 
         // They remember the first estimate that they get.
         if person.expects_entry_at is none { person.expects_entry_at = @second + estimate }

@@ -4,6 +4,7 @@ import json { Json }
 import server/http { Request, Response, SignedIn }
 import server/saved_state { Edit }
 import server/verbs { Verbs }
+import ./estimates
 import ./gateway { Silence }
 import ./gauge { Gauge }
 import ./health { Health }
@@ -66,7 +67,8 @@ fn standing(room: Room, applicant: Applicant, gauges: PerStep<Gauge>, timing: Ti
   }
 
   ahead = room.count_ahead(applicant)
-  estimate_seconds = room.estimate_seconds(ahead, portal.current_pace(room, gauges), timing)
+  estimate_seconds =
+    estimates.seconds_to_wait(room, ahead, portal.current_pace(room, gauges), timing)
   :waiting(Place {
     number,
     ahead,

@@ -2,20 +2,10 @@
 part of room
 
 // Returns how many of `wanted` newcomers the operator's controls let in.
-fn Room.allowance(self, wanted: Size) -> Size {
+pub fn Room.allowance(self, wanted: Size) -> Size {
   if @is_draining { return 0 }
   limit = @max_sessions else return wanted
   (limit - @session_count()).clamp(0, wanted)
-}
-
-// Estimates the wait of someone who has `ahead` people before them, or returns none while nobody
-// is being admitted.
-pub fn Room.estimate_seconds(self, ahead: Size, pace: Pace, timing: Timing) -> Int? {
-  if @is_draining { return none }
-  people = ahead + 1
-  seconds = max(1, try pace.services_delay(@load(timing), people))
-  limit = @max_sessions else return seconds
-  max(seconds, try pace.limit_delay(limit, people - @allowance(people)))
 }
 
 // Returns the first of those who are waiting and present.
