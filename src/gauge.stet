@@ -41,7 +41,8 @@ pub fn Gauge.new(service: Service) -> Gauge {
   Gauge { limit: service.capacity / 2, ceiling: service.capacity }
 }
 
-// `users` is how many applicants were at the service's step when it was probed.
+// `users` is how many sessions were on the service's step when it was probed. It leaves out those
+// that were quiet or hadn't begun.
 pub fn Gauge.record(edit self, service: Service, response_ms: Int?, users: Size) {
   claim if old @ceiling <= service.capacity { @ceiling <= service.capacity }
   claim (@usable_limit() == 0) == (response_ms is none)

@@ -3,7 +3,7 @@ import json { Json }
 import server/http { Request, Response, Staff }
 import server/verbs { Verbs }
 import ./gateway { Silence }
-import ./pace { session_count }
+import ./pace { awake_count }
 import ./policy { Policy }
 import ./portal { Gauges }
 import ./room { database }
@@ -94,7 +94,7 @@ fn show_status(_: Staff<Text>) -> Status {
     waiting: room.count(:waiting),
     away: room.count(:away),
     sessions,
-    quiet: sessions - session_count(load),
+    quiet: sessions - awake_count(load),
     measured: room.measured(step_samples).size,
     max_sessions: room.max_sessions,
     services: per_step(step => ServiceStatus {

@@ -3,10 +3,11 @@ import ./gauge { Capacity, Gauge, Service }
 import ./steps { PerStep, Step, per_step }
 import ./units { Headcount, Seconds }
 
-// How many admitted applicants are at each step.
+// How many sessions are at each step, leaving out the quiet ones. Those that haven't begun count on
+// identity.
 pub type Load = PerStep<Size>
 
-pub fn session_count(load: Load) -> Int { load.identity + load.form + load.upload }
+pub fn awake_count(load: Load) -> Int { load.identity + load.form + load.upload }
 
 pub data Pace {
   limits: PerStep<Headcount>,      // how many applicants each service can bear at once, for now
@@ -95,7 +96,7 @@ pub fn Pace.forecast(self, load: Load) -> PerStep<Int> {
   PerStep {
     identity: load.identity,
     form: min(max(load.form, toward_form), load.identity + load.form),
-    upload: min(max(load.upload, toward_upload), session_count(load)),
+    upload: min(max(load.upload, toward_upload), awake_count(load)),
   }
 }
 

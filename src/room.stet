@@ -73,6 +73,7 @@ pub fn Room.has_session(self, ticket: Str) -> Bool {
   @applicants.get(ticket) is some(applicant) and applicant.stage.has_session()
 }
 
+// This includes the quiet ones.
 pub fn Room.session_count(self) -> Int {
   @count(:admitted)
     + @count(:applying(:identity))

@@ -1,8 +1,8 @@
 // The sessions that aren't quiet, which are the load on the services.
 part of room
 
-// The sessions at a stage that aren't quiet. Nobody is ever marked as quiet, so going quiet can't
-// change a session.
+// A session is awake unless it's quiet. Nobody is ever marked as quiet, so going quiet can't change
+// a session.
 fn Room.awake(
   self,
   stage: Stage,
