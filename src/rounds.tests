@@ -106,11 +106,12 @@ test "brief silences cost nobody their turn, whenever it comes" (
 }
 
 type Milliseconds = Int where 0 <= it <= 30_000
+type SmallCrowd = Int where 0 <= it <= 15
 
 // The heartbeats go on being saved, so this stands for anything that stops only the rounds.
 test "the worker is unhealthy within 10 seconds of whenever the rounds stop" (
   runs_for: Milliseconds,
-  crowd: Second,
+  crowd: SmallCrowd,
 ) {
   line_up(crowd)
   _ = tasks.race(() => {

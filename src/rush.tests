@@ -181,6 +181,9 @@ test "measuring speeds the line up when identity takes twice its step_seconds" {
   expect with_identity_taking(240, 200).finished >= 900 * 3 / 4
 }
 
+// This depends on its seed, and only 6 of the seeds from 1 to 12 pass it. Over those twelve,
+// uploads peaked at 75 to 86 without measuring and at 70 to 89 with it, against a bar of 75. So if
+// a change makes it fail, compare several seeds before and after.
 test "measuring keeps uploads from being swamped when identity takes half its step_seconds" {
   set_time_limit(120s)
   expect with_identity_taking(60, none).peak_uploads > 60 * 5 / 4
