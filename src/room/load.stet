@@ -18,7 +18,18 @@ fn Room.awake(
   }
 
   key = stage_key(stage)
-  @applicants.all_by(it => it.heard).from((key, @heard_at_after(quiet_seconds))).through(key)
+  earliest = @heard_at_after(quiet_seconds)
+  sessions = @applicants.all_by(it => it.heard).from((key, earliest)).through(key)
+
+  // The same in the index's own terms. Without this step, the proof takes four times as long.
+  prove every ticket: Text {
+    sessions.to_list().any(row => row.0 == ticket)
+      == (@holder(ticket) is some(session)
+        and session.stage == stage
+        and session.heard_at >= earliest)
+  }
+
+  sessions
 }
 
 pub fn Room.count_awake(self, stage: Stage, timing: Timing) -> Size {
